@@ -1,0 +1,165 @@
+// Walks through the elements of an XML document, and checks that they nest and are all closed.
+//
+// It has as much of XML as a GPX track needs. References such as &amp; are left as they're written,
+// since only numbers are read from the text.
+import scan { ParseError }
+
+const spaces = ascii_set(" \t\r\n")
+const name_enders = ascii_set(" \t\r\n<>/=\"'")
+
+pub data Element {
+  name: Text,  // With its prefix, if it has one.
+  attributes: Map<Text, Text>,
+  offset: Size,
+}
+
+// The reader is always inside the elements that it has returned and hasn't yet come to the end of.
+pub type Reader {
+  scanner: scan.Scanner,
+  open: List<Text> = [],
+  is_self_closed: Bool = false,  // The innermost open element was written as <name/>.
+}
+
+pub fn Reader.new(document: Str) -> Reader { Reader { scanner: scan.new(document) } }
+
+pub fn Reader.error(self, element: Element, message: Str) -> ParseError {
+  @scanner.error_at(element.offset, message)
+}
+
+// Enters the document's outermost element.
+pub fn Reader.root(edit self) -> Element {
+  _ = @scanner.eat("\u{feff}")
+  @skip_outside_root()
+  if @scanner.eat("<!DOCTYPE") {
+    // Declarations can define entities, which could hide elements from this reader.
+    _ = @scanner.eat_until_one_of(ascii_set("[>"))
+    if not @scanner.eat(">") {
+      fail @scanner.error("declarations in a DOCTYPE aren't supported")
+    }
+
+    @skip_outside_root()
+  }
+
+  if not @scanner.rest.starts_with("<") { fail @scanner.error("this isn't an XML file") }
+  @start_tag()
+}
+
+// Enters the current element's next child. If there are no more, it leaves the current element.
+pub fn Reader.next_child(edit self) -> Element? {
+  _ = @text_before_tag()
+  @next_tag()
+}
+
+// Leaves the current element, whatever it holds.
+pub fn Reader.skip(edit self) {
+  require not @open.is_empty()
+
+  depth = @open.size
+  while @open.size >= depth { _ = @next_child() }
+}
+
+// Returns the text of the current element, which can't have children, and leaves it.
+pub fn Reader.text(edit self) -> Text {
+  text = @text_before_tag()
+  if @next_tag() is some(child) {
+    fail @error(child, "expected text, but found <{child.name}>")
+  }
+
+  text
+}
+
+// Checks that nothing but comments and the like follows the outermost element.
+pub fn Reader.finish(edit self) {
+  @skip_outside_root()
+  if not @scanner.is_at_end() { fail @scanner.error("there's more after the document's end") }
+}
+
+fn Reader.skip_outside_root(edit self) {
+  @scanner.skip_while(spaces)
+  while @skip_comment_or_instruction() { @scanner.skip_while(spaces) }
+}
+
+fn Reader.skip_comment_or_instruction(edit self) -> Bool {
+  @enclosed("<!--", "-->") is not none or @enclosed("<?", "?>") is not none
+}
+
+// If `opener` comes next, consumes as far as `closer` and returns what's between them.
+fn Reader.enclosed(edit self, opener: Str, closer: Str) -> Text? {
+  start = @scanner.offset()
+  if not @scanner.eat(opener) { return none }
+  inside: Text = @scanner.eat_until_text(closer)
+  if not @scanner.eat(closer) {
+    fail @scanner.error_at(start, "this {opener} is never closed")
+  }
+
+  inside
+}
+
+fn Reader.text_before_tag(edit self) -> Text {
+  var text = ""
+  if @is_self_closed { return text }
+  loop {
+    text.add(@scanner.eat_until('<'))
+    if @enclosed("<![CDATA[", "]]>") is some(section) {
+      text.add(section)
+    } else if not @skip_comment_or_instruction() {
+      return text
+    }
+  }
+}
+
+// Returns the element that starts here, or none if the current one ends here.
+fn Reader.next_tag(edit self) -> Element? {
+  current = @open.last() else panic("tags are only read inside the root")
+  if not @is_self_closed {
+    start = @scanner.offset()
+    if @scanner.is_at_end() { fail @scanner.error("the file ends before </{current}>") }
+    if not @scanner.eat("</") { return @start_tag() }
+    if @scanner.eat_until_one_of(name_enders) != current or not @scanner.eat_token(">") {
+      fail @scanner.error_at(start, "expected </{current}>")
+    }
+  }
+
+  @is_self_closed = false
+  _ = @open.pop()
+  none
+}
+
+fn Reader.start_tag(edit self) -> Element {
+  offset = @scanner.offset()
+  @scanner.expect_token("<")
+  name = @name()
+  var attributes = Map<Text, Text>()
+  loop {
+    @is_self_closed = @scanner.eat_token("/>")
+    if @is_self_closed or @scanner.eat_token(">") { break }
+    key = @name()
+    if attributes.has(key) { fail @scanner.error_at(offset, "<{name}> has {key} twice") }
+    @scanner.expect_token("=")
+    attributes[key] = @quoted()
+  }
+
+  @open.push(name)
+  Element { name, attributes, offset }
+}
+
+fn Reader.name(edit self) -> Text {
+  name: Text = @scanner.eat_until_one_of(name_enders)
+  if name.is_empty() { fail @scanner.error("this tag is malformed or cut short") }
+  name
+}
+
+fn Reader.quoted(edit self) -> Text {
+  @scanner.skip_while(spaces)
+  start = @scanner.offset()
+  value = @enclosed("\"", "\"")
+    else @enclosed("'", "'")
+    else fail @scanner.error("expected a value in quotes")
+
+  // Otherwise a lost quote could swallow the tags that follow it.
+  if value.has('<') {
+    fail @scanner.error_at(start, "a value in quotes can't contain <")
+  }
+
+  value
+}
