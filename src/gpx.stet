@@ -1,0 +1,100 @@
+// Reads the track points of a GPX 1.0 or 1.1 file.
+import ./elements { Element, Reader }
+import ./walking { Elevation }
+
+pub type Latitude = F64 where -90.0 <= it <= 90.0
+pub type Longitude = F64 where -180.0 <= it <= 180.0
+pub data Position { latitude: Latitude, longitude: Longitude }
+pub data TrackPoint { position: Position, elevation: Elevation? }
+
+// The points of all the file's tracks, in order, and how many segments they came from.
+pub data Track { points: List<TrackPoint> = [], segments: Int = 0 }
+
+pub fn read(file: [u8]) -> Track {
+  document = decoded(file)
+  var reader = Reader(document)
+  root = reader.root()
+
+  if root.name != "gpx" and not root.name.ends_with(":gpx") {
+    fail reader.error(root, "this isn't a GPX file")
+  }
+
+  // GPX's own elements share the root's prefix, which is usually empty.
+  prefix = root.name.trim_suffix("gpx")
+  var track = Track {}
+  each_child(edit reader, prefix, "trk", (edit in_track, _) => {
+    each_child(edit in_track, prefix, "trkseg", (edit in_segment, _) => {
+      size_before = track.points.size
+      each_child(edit in_segment, prefix, "trkpt", (edit in_point, point) => {
+        track.points.push(read_point(edit in_point, prefix, point))
+      })
+
+      if track.points.size > size_before { track.segments += 1 }
+    })
+  })
+
+  reader.finish()
+  track
+}
+
+// Apart from UTF-16, every encoding that GPX files use writes tags and numbers in ASCII. Other
+// characters are only in names and descriptions, so it doesn't matter if they're lost.
+fn decoded(file: [u8]) -> Text {
+  if file.be16(0) is not some(0xfeff | 0xfffe) { return file.utf8_lossy() }
+  is_big_endian = file[0] == 0xfe
+  Text.from_utf16(file.chunks(2).filter_map(pair => {
+    if is_big_endian { pair.be16(0) } else { pair.le16(0) }
+  }))
+}
+
+// Visits the current element's children that have this name, and skips the rest with all they hold.
+fn each_child<E>(
+  edit reader: Reader,
+  prefix: Str,
+  name: Str,
+  visit: fn(edit Reader, Element) fails E,
+) {
+  while reader.next_child() is some(child) {
+    if child.name.strip_prefix(prefix) == name {
+      visit(edit reader, child)
+    } else if child.name.strip_prefix(prefix) is some("trk" | "trkseg" | "trkpt") {
+      // Skipping it would leave out part of the trail.
+      fail reader.error(child, "<{child.name}> doesn't belong here")
+    } else {
+      reader.skip()
+    }
+  }
+}
+
+fn read_point(edit reader: Reader, prefix: Str, point: Element) -> TrackPoint {
+  latitude =
+    latitude_of(point) else fail reader.error(point, "a track point needs a lat from -90 to 90")
+  longitude =
+    longitude_of(point) else fail reader.error(point, "a track point needs a lon from -180 to 180")
+
+  var elevation: Elevation? = none
+  each_child(edit reader, prefix, "ele", (edit in_element, element) => {
+    if elevation is not none {
+      fail in_element.error(element, "this point has two elevations")
+    }
+
+    meters = in_element.text()
+    if meters.is_blank() { return }
+    elevation = parse_elevation(meters)
+      else fail in_element.error(element, "an elevation must be from -1000 to 10000 meters")
+  })
+
+  TrackPoint { position: Position { latitude, longitude }, elevation }
+}
+
+fn latitude_of(point: Element) -> Latitude? { Latitude.of(try number_attribute(point, "lat")) }
+fn longitude_of(point: Element) -> Longitude? { Longitude.of(try number_attribute(point, "lon")) }
+
+fn number_attribute(element: Element, name: Str) -> F64? {
+  (try element.attributes.get(name)).trim().to_float()
+}
+
+fn parse_elevation(text: Str) -> Elevation? {
+  meters = try text.trim().to_float()
+  Elevation.of(try (meters * 1000.0).round().to_int())
+}

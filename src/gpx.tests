@@ -1,0 +1,91 @@
+fn point(latitude: Latitude, longitude: Longitude, elevation: Elevation?) -> TrackPoint {
+  TrackPoint { position: Position { latitude, longitude }, elevation }
+}
+
+fn in_segment(points: Str) -> Text { "<gpx><trk><trkseg>{points}</trkseg></trk></gpx>" }
+
+fn refusal(document: Str) -> Text {
+  _ = read(document) catch e { return e.message }
+  "accepted"
+}
+
+const from_a_device = """
+  <?xml version="1.0" encoding="UTF-8"?>
+  <gpx version="1.1" creator="A &amp; B" xmlns="http://www.topografix.com/GPX/1/1" xmlns:x="urn:x">
+    <metadata><name>Café</name><bounds minlat="1" minlon="2" maxlat="3" maxlon="4"/></metadata>
+    <wpt lat="10" lon="10"><ele>3000</ele></wpt>
+    <rte><rtept lat="11" lon="11"><ele>3000</ele></rtept></rte>
+    <trk>
+      <name><![CDATA[<trkpt lat="12" lon="12"/>]]></name>
+      <trkseg>
+        <trkpt lat="46.5" lon="-8.25"><time>2026-06-01T09:00:00Z</time><ele> 1200.4 </ele></trkpt>
+        <!-- <trkpt lat="13" lon="13"/> -->
+        <trkpt lon='-8.5' lat='46.75'>
+          <x:ele>3000</x:ele>
+          <extensions><ele>3000</ele><x:hr>140</x:hr></extensions>
+        </trkpt>
+        <extensions><trkpt lat="14" lon="14"/></extensions>
+      </trkseg>
+      <trkseg/>
+    </trk>
+    <trk><trkseg><trkpt lat="47" lon="-9"><ele>-3</ele></trkpt></trkseg></trk>
+  </gpx>
+  """
+
+test "only track points and their own elevations are read" {
+  expect read(from_a_device) == Track {
+    points: [point(46.5, -8.25, 1_200_400), point(46.75, -8.5, none), point(47.0, -9.0, -3000)],
+    segments: 2,
+  }
+}
+
+test "GPX's elements may have a prefix" {
+  points = `<g:trkpt lat="1" lon="2"><g:ele>3</g:ele></g:trkpt>`
+  expect read("<g:gpx><g:trk><g:trkseg>{points}</g:trkseg></g:trk></g:gpx>").points
+    == [point(1.0, 2.0, 3000)]
+}
+
+test "an empty elevation is a missing one" {
+  element = each("", "<ele/>", "<ele> </ele>")
+  expect read(in_segment("<trkpt lat='90' lon='-180'>{element}</trkpt>")).points
+    == [point(90.0, -180.0, none)]
+}
+
+test "Latin-1 and UTF-16 are read too" {
+  characters = from_a_device.char_list().map(c => u8(Int(c)))
+  expected = read(from_a_device)
+  expect read(characters) == expected
+  expect read(concat([[0xff, 0xfe], characters.flat_map(byte => [byte, 0])])) == expected
+  expect read(concat([[0xfe, 0xff], characters.flat_map(byte => [0, byte])])) == expected
+}
+
+test "a bad position is refused" {
+  bad = each("", "north", "NaN", "inf", "1,5", "180.1", "-180.1")
+  expect refusal(in_segment("<trkpt lat='{bad}' lon='0'/>")).contains("needs a lat")
+  expect refusal(in_segment("<trkpt lat='0' lon='{bad}'/>")).contains("needs a lon")
+  expect refusal(in_segment("<trkpt lat='90.1' lon='0'/>")).contains("needs a lat")
+  expect refusal(in_segment("<trkpt lat='0'/>")).contains("needs a lon")
+}
+
+test "a bad elevation is refused" {
+  bad = each("high", "NaN", "12 m", "-9999", "10000.1", "1e308")
+  expect refusal(in_segment("<trkpt lat='0' lon='0'><ele>{bad}</ele></trkpt>"))
+    == "an elevation must be from -1000 to 10000 meters"
+}
+
+test "a file that isn't laid out as GPX is refused" {
+  expect refusal(each("<kml/>", "<notgpx/>")) == "this isn't a GPX file"
+  expect refusal("<gpx><trk><trkpt lat='0' lon='0'/></trk></gpx>") == "<trkpt> doesn't belong here"
+  expect refusal(in_segment("<trkpt lat='0' lon='0'><ele>1</ele><ele>2</ele></trkpt>"))
+    == "this point has two elevations"
+}
+
+test "a file that's cut short anywhere is refused" {
+  for size in 0..from_a_device.size { expect read(from_a_device.bytes[..size]) fails _ }
+}
+
+test "a changed byte never causes a panic or a hang" (position: u16, byte: u8) {
+  var file = copy from_a_device.bytes
+  file[Int(position) % file.size] = byte
+  _ = read(file) catch _ {}
+}
