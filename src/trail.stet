@@ -1,0 +1,72 @@
+// Turns a track's points into the elevation profile that the walk is timed on.
+import ./gpx { Position, TrackPoint }
+import ./hills
+import ./walking { Distance, Elevation, Station }
+
+const earth_radius_mm = 6_371_008_800.0
+
+pub table TrailError | message: Str {
+  no_points          | "it has no track points (waypoints and route points don't count)"
+  no_length          | "its track never leaves the first point"
+  no_elevations      | "its track has no elevations, so the hills can't be timed"
+}
+
+// Returns a station for each point, with missing elevations filled in and the jitter taken out.
+pub fn profile(points: [TrackPoint], min_hill: hills.Height) -> List<Station> {
+  if points.is_empty() { fail TrailError.no_points }
+  distances = distances_along(points)
+  if distances.last() == 0 { fail TrailError.no_length }
+  levels = hills.without_jitter(filled_elevations(points, distances), min_hill)
+  List.filled_by(points.size, at => Station { distance: distances[at], elevation: levels[at] })
+}
+
+fn distances_along(points: [TrackPoint]) -> List<Distance> {
+  var distances = List<Distance>(), total = 0
+  for at, point in points {
+    if at > 0 {
+      total += distance_between(points[at - 1].position, point.position)
+    }
+
+    distances.push(total)
+  }
+
+  distances
+}
+
+// The great-circle distance, by the haversine formula, rounded up to a millimeter.
+fn distance_between(a: Position, b: Position) -> Distance {
+  north = ((b.latitude - a.latitude).to_radians() / 2.0).sin()
+  east = ((b.longitude - a.longitude).to_radians() / 2.0).sin()
+  narrowing = a.latitude.to_radians().cos() * b.latitude.to_radians().cos()
+
+  // Rounding can take this just past 1 for points on opposite sides of the Earth.
+  haversine = (north * north + narrowing * east * east).clamp(0.0, 1.0)
+  millimeters = 2.0 * earth_radius_mm * haversine.sqrt().asin()
+  millimeters.ceil().to_int() else panic("no two places are more than 20,016 km apart")
+}
+
+// A gap between two known elevations gets an even slope. One at either end of the track is level.
+fn filled_elevations(points: [TrackPoint], distances: [Distance]) -> List<Elevation> {
+  var elevations = List<Elevation>()
+  var last_known: Station? = none
+  for at, point in points {
+    elevation = point.elevation else continue
+    known = Station { distance: distances[at], elevation }
+    for distance in distances[elevations.size..at] {
+      elevations.push(elevation_between(last_known else known, known, distance))
+    }
+
+    elevations.push(elevation)
+    last_known = known
+  }
+
+  last = last_known else fail TrailError.no_elevations
+  elevations.grow_to(points.size, last.elevation)
+  elevations
+}
+
+fn elevation_between(from: Station, to: Station, distance: Distance) -> Elevation {
+  if from.distance == to.distance { return from.elevation }
+  rise = i128(to.elevation - from.elevation)
+  from.elevation + Int(rise * (distance - from.distance) / (to.distance - from.distance))
+}

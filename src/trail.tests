@@ -1,0 +1,59 @@
+fn meters_between(a: (gpx.Latitude, gpx.Longitude), b: (gpx.Latitude, gpx.Longitude)) -> Int {
+  from = Position { latitude: a.0, longitude: a.1 }
+  distance_between(from, Position { latitude: b.0, longitude: b.1 }) / 1000
+}
+
+// A point on the equator, a number of steps of about 111 m to the east.
+fn east(steps: Int, elevation: Elevation?) -> TrackPoint {
+  TrackPoint { position: Position { latitude: 0.0, longitude: F64(steps) / 1000.0 }, elevation }
+}
+
+// In whole meters, rounded to the nearest.
+fn elevations(points: [TrackPoint]) -> List<Int> {
+  profile(points, 10_000).map(station => (station.elevation + 500) / 1000)
+}
+
+test "distances are right across the date line, over a pole and to the far side of the Earth" {
+  expect meters_between((46.0, 8.0), (46.0, 8.0)) == 0
+  expect meters_between((46.0, 8.0), (47.0, 8.0)) == 111_195
+  expect meters_between((60.0, 8.0), (60.0, 8.01)) == 555
+  expect meters_between((0.0, 179.995), (0.0, -179.995)) == 1111
+  expect meters_between((89.99, 0.0), (89.99, 180.0)) == 2223
+  expect meters_between((30.0, 10.0), (-30.0, -170.0)) == 20_015_114
+}
+
+test "distance is measured along the trail, even where it doubles back" {
+  stations = profile([east(0, 0), east(2, 0), east(2, 0), east(1, 0)], 10_000)
+  expect stations.map(station => station.distance) == [0, 222_391, 222_391, 333_587]
+}
+
+test "a missing elevation is filled in by distance, and never as sea level" {
+  points = [east(0, none), east(1, 900_000), east(2, none), east(5, 500_000), east(6, none)]
+  expect elevations(points) == [900, 900, 800, 500, 500]
+  expect elevations([east(0, 900_000), east(0, none), east(0, 950_000), east(1, none)])
+    == [900, 900, 950, 950]
+}
+
+test "the profile has no jitter" {
+  expect elevations([east(0, 100_000), east(1, 104_000), east(2, 97_000)]) == [100, 100, 100]
+}
+
+test "a track that can't be timed is refused" {
+  expect profile([], 10_000) fails :no_points
+  expect profile([east(0, 0)], 10_000) fails :no_length
+  expect profile([east(0, 0), east(0, 50_000)], 10_000) fails :no_length
+  expect profile([east(0, none), east(1, none)], 10_000) fails :no_elevations
+}
+
+test "any track's stations are in order, and within its recorded heights" (
+  points: List<TrackPoint>,
+) {
+  stations = profile(points, 10_000) catch _ { return }
+  recorded = points.filter_map(point => point.elevation)
+  expect stations.size == points.size
+  expect stations.map(station => station.distance).is_sorted()
+  for station in stations {
+    expect recorded.any(low => low <= station.elevation)
+    expect recorded.any(high => high >= station.elevation)
+  }
+}
