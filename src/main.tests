@@ -1,0 +1,142 @@
+// These tests run the real main on a simulated machine.
+import server/scenarios { CommandResult, run_command, write_file }
+
+// A track that runs due north, with a point every 0.009 degrees, which is 1,000.76 m.
+fn track_north(elevations: [Int]) -> Text {
+  var points = ""
+  for at, meters in elevations {
+    latitude = (46.5 + F64(at) * 0.009).to_fixed(3)
+    points.add("<trkpt lat='{latitude}' lon='8'><ele>{meters}</ele></trkpt>\n")
+  }
+
+  "<gpx><trk><trkseg>\n{points}</trkseg></trk></gpx>"
+}
+
+fn with_tool(scene: fn()) {
+  canyon = track_north([1500, 1300, 1100, 900, 700])
+  scenarios.run(main, autostart: false, files: [("canyon.gpx", canyon)], scene)
+}
+
+// An option in `arguments` overrides the usual one.
+fn run(arguments: Str) -> CommandResult {
+  usual = "--start 13:00 --sunset 16:30 --margin 30 --pace 12 --climb 10 --descent 2"
+  run_command("{usual} {arguments}")
+}
+
+fn refusal(message: Str) -> CommandResult {
+  CommandResult { exit_code: 2, stderr: "turnaround: {message}\n" }
+}
+
+test "it prints the point, its distance and the times" with scenarios {
+  with_tool(() => {
+    stdout = """
+      Turn around at  46.52700, 8.00000, elevation 900 m (track point 4 of 5)
+      Distance        3.002 km along the trail
+      Reach it at     13:48, after 0 m up and 600 m down
+      Turn back by    14:23 at the latest
+      Back at         15:25 without a rest, 65 min before sunset
+
+      """
+    expect run("canyon.gpx") == CommandResult { stdout }
+    expect run("canyon.gpx --sunset 20:00").stdout.contains("(track point 5 of 5, the trail's end)")
+  })
+}
+
+test "it says so when no point is safe" with scenarios {
+  with_tool(() => {
+    too_far = "even the first track point, 1.000 km out, is too far, with sunset at 14:00"
+    expect run("canyon.gpx --sunset 14:00") == CommandResult {
+      exit_code: 1,
+      stdout: "No safe turnaround: {too_far} and a margin of 30 min.\n",
+    }
+
+    too_late = "a start at 17:00 leaves no time to walk, with sunset at 16:30"
+    expect run("canyon.gpx --start 17:00") == CommandResult {
+      exit_code: 1,
+      stdout: "No safe turnaround: {too_late} and a margin of 30 min.\n",
+    }
+  })
+}
+
+test "a bad option is refused" with scenarios {
+  with_tool(() => {
+    expect run_command("canyon.gpx") == refusal("--start is needed (see --help)")
+    expect run("canyon.gpx --sunset 5pm")
+      == refusal("--sunset must be a 24-hour time, such as 09:30 or 17:05 (see --help)")
+    expect run("canyon.gpx --pace 0") == refusal("--pace: must be more than 0 (see --help)")
+    for option in ["--margin", "--climb", "--descent"] {
+      expect run("canyon.gpx {option} -1") == refusal("{option}: can't be negative (see --help)")
+    }
+  })
+}
+
+test "a bad file is refused" with scenarios {
+  with_tool(() => {
+    expect run("lost.gpx") == refusal("lost.gpx: no such file or folder")
+
+    write_file("cut.gpx", track_north([100, 200]).trim_suffix("</gpx>"))
+    expect run("cut.gpx") == refusal("cut.gpx:4:16: the file ends before </gpx>")
+
+    write_file("one.gpx", track_north([100]))
+    expect run("one.gpx") == refusal("one.gpx: its track never leaves the first point")
+  })
+}
+
+// The model walks the hiker out and then back over the same ground, a leg at a time.
+fn minutes_to_walk(elevations: [Int], pace: F64, climb: F64, descent: F64) -> F64 {
+  var minutes = 0.0
+  for at in 1..elevations.size {
+    hundreds = F64(elevations[at] - elevations[at - 1]) / 100.0
+    minutes += 1.000755722 * pace
+      + if hundreds > 0.0 { hundreds * climb } else { -hundreds * descent }
+  }
+
+  minutes
+}
+
+fn clock_text(minutes: F64) -> Text {
+  whole = minutes.to_int() else panic("the model's times are small")
+  "{(whole / 60).zero_pad(2)}:{(whole % 60).zero_pad(2)}"
+}
+
+// Heights are in steps of 20 m, so each change is a real hill.
+type Step = Int where 0 <= it <= 30
+type Steps = List<Step> where 2 <= it.size <= 20
+type Few = Int where 0 <= it <= 20
+
+test "the answer matches a hiker who walks it" (
+  steps: Steps,
+  half_hours: Few,
+  margin: Few,
+  pace: Few,
+  climb: Few,
+  descent: Few,
+) with scenarios {
+  elevations = steps.map(step => step * 20)
+  start = 8.0 * 60.0
+  sunset = start + F64(half_hours * 30)
+  deadline = sunset - F64(margin)
+  var expected: List<Text> = ["No safe turnaround"], exit_code: u8 = 1
+  for count in 2..=elevations.size {
+    way = elevations[..count]
+    out = minutes_to_walk(way, F64(pace) + 0.5, F64(climb), F64(descent))
+    home = minutes_to_walk(way.reversed(), F64(pace) + 0.5, F64(climb), F64(descent))
+    if start + out + home > deadline { continue }
+    exit_code = 0
+    expected = [
+      "(track point {count} of",
+      "Distance        {count - 1}.",
+      "Reach it at     {clock_text((start + out).floor())}",
+      "Turn back by    {clock_text((deadline - home).floor())}",
+      "Back at         {clock_text((start + out + home).ceil())}",
+    ]
+  }
+
+  with_tool(() => {
+    write_file("a.gpx", track_north(elevations))
+    times = "--start 8:00 --sunset {clock_text(sunset)} --margin {margin}"
+    actual = run_command("a.gpx {times} --pace {pace}.5 --climb {climb} --descent {descent}")
+    expect actual.exit_code == exit_code
+    for part in expected { expect actual.stdout.contains(part) }
+  })
+}

@@ -1,0 +1,59 @@
+// Words the answer for the hiker.
+import ./gpx { Track, TrackPoint }
+import ./plan { Hike, Turnaround }
+import ./walking { Distance, Station }
+
+pub fn turnaround(hike: Hike, track: Track, profile: [Station], turn: Turnaround) -> Text {
+  distance = profile[turn.index].distance
+  var which = "track point {turn.index + 1} of {profile.size}"
+  if turn.index == profile.size - 1 { which += ", the trail's end" }
+  daylight_left = hike.sunset.minute - turn.back_at.minute
+  (climb, descent) = meters_up_and_down(profile[..turn.index + 1])
+  """
+    Turn around at  {place(track.points[turn.index])} ({which})
+    Distance        {kilometers(distance)} along the trail
+    Reach it at     {turn.reach_at}, after {climb} m up and {descent} m down
+    Turn back by    {turn.turn_by} at the latest
+    Back at         {turn.back_at} without a rest, {daylight_left} min before sunset
+
+    """
+}
+
+pub fn no_turnaround(hike: Hike, profile: [Station]) -> Text {
+  nearest = profile.first_where(station => station.distance > 0)
+    else panic("a track with no length is refused")
+  reason = if hike.sunset.minute - hike.start.minute <= hike.margin {
+    "a start at {hike.start} leaves no time to walk"
+  } else {
+    "even the first track point, {kilometers(nearest.distance)} out, is too far"
+  }
+
+  "No safe turnaround: {reason}, with sunset at {hike.sunset} and a margin of {hike.margin} min.\n"
+}
+
+fn place(point: TrackPoint) -> Text {
+  position = "{point.position.latitude.to_fixed(5)}, {point.position.longitude.to_fixed(5)}"
+  elevation = point.elevation else return position
+  "{position}, elevation {meters(elevation)} m"
+}
+
+fn meters_up_and_down(stations: [Station]) -> (Int, Int) {
+  var climb = 0, descent = 0
+  for at in 1..stations.size {
+    rise = stations[at].elevation - stations[at - 1].elevation
+    if rise > 0 { climb += rise } else { descent -= rise }
+  }
+
+  (meters(climb), meters(descent))
+}
+
+fn meters(millimeters: Int) -> Int { (millimeters + 500).floor_div(1000) }
+
+// Rounded down, so that a hiker who goes by the distance doesn't walk past the point.
+fn kilometers(distance: Distance) -> Text {
+  whole_meters = distance / 1000
+  "{whole_meters / 1000}.{(whole_meters % 1000).zero_pad(3)} km"
+}
+
+expect kilometers(12_005_999) == "12.005 km"
+expect meters(each(-1400, -600)) == -1
