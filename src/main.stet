@@ -8,24 +8,24 @@ import ./report
 import ./trail
 import ./walking { Minutes, Pace, Rate }
 
-const min_hill = 10_000
-
 const found: u8 = 0
 const none_is_safe: u8 = 1
 const bad_input: u8 = 2
 const output_lost: u8 = 3
 
 type LevelRate = Minutes where it > 0, "must be more than 0"
+type HillMeters = Int where 1 <= it <= 11_000  // No two elevations are further apart.
 
 // Finds the farthest point of a GPX track where you can turn around and be back before sunset.
 data Options {
   file: cli.File,
-  start: ClockTime,     // when you set out
-  sunset: ClockTime,    // when the sun sets, on the same day
-  margin: plan.Margin,  // minutes to have left before sunset
-  pace: LevelRate,      // minutes per kilometer on level ground
-  climb: Rate,          // minutes added per 100 meters of climb
-  descent: Rate,        // minutes added per 100 meters of descent
+  start: ClockTime,           // when you set out
+  sunset: ClockTime,          // when the sun sets, on the same day
+  margin: plan.Margin,        // minutes to have left before sunset
+  pace: LevelRate,            // minutes per kilometer on level ground
+  climb: Rate,                // minutes added per 100 meters of climb
+  descent: Rate,              // minutes added per 100 meters of descent
+  min_hill: HillMeters = 10,  // a smaller rise or fall than this is jitter
 }
 
 Options is cli.Cli {
@@ -55,7 +55,7 @@ fn main() -> u8 {
     return complain(bad_input, "{name}:{e.line}:{e.column}: {e.message}")
   }
 
-  profile = trail.profile(track.points, min_hill) catch e {
+  profile = trail.profile(track.points, options.min_hill * 1000) catch e {
     return complain(bad_input, "{name}: {e.message}")
   }
 

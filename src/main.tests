@@ -58,6 +58,16 @@ test "it says so when no point is safe" with scenarios {
   })
 }
 
+test "--min-hill says what's jitter and what's a hill" with scenarios {
+  with_tool(() => {
+    write_file("bumps.gpx", track_north([100, 109, 100, 110, 100]))
+    expect run("bumps.gpx").stdout.contains("after 10 m up and 10 m down")
+    expect run("bumps.gpx --min-hill 9").stdout.contains("after 19 m up and 19 m down")
+    expect run("bumps.gpx --min-hill 11").stdout.contains("after 0 m up and 0 m down")
+    expect run("bumps.gpx --min-hill 0").exit_code == 2
+  })
+}
+
 test "a bad option is refused" with scenarios {
   with_tool(() => {
     expect run_command("canyon.gpx") == refusal("--start is needed (see --help)")
