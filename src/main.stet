@@ -59,6 +59,8 @@ fn main() -> u8 {
     return complain(bad_input, "{name}: {e.message}")
   }
 
+  for warning in report.warnings(track) { io.print_error("turnaround: warning: {warning}") }
+
   hike = options.hike()
   (answer, exit_code) = match plan.last_safe_turnaround(hike, profile) {
     some(turn) => (report.turnaround(hike, track, profile, turn), found)

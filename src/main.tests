@@ -68,6 +68,24 @@ test "--min-hill says what's jitter and what's a hill" with scenarios {
   })
 }
 
+test "it warns of missing elevations and of gaps, and still answers" with scenarios {
+  with_tool(() => {
+    gappy = track_north([100, 200, 300])
+      .replace("<ele>300</ele>", "")
+      .replace("<ele>100</ele></trkpt>", "<ele>100</ele></trkpt></trkseg><trkseg>")
+    write_file("gappy.gpx", gappy)
+    actual = run("gappy.gpx")
+    expect actual.exit_code == 0
+    expect actual.stdout.starts_with("Turn around at  46.51800, 8.00000 (track point 3 of 3,")
+    expect actual.stdout.contains("2.001 km along the trail")
+    expect actual.stderr == """
+      turnaround: warning: no elevation at 1 of 3 points, so hills may be missed
+      turnaround: warning: the track has 2 segments, which were joined by straight lines
+
+      """
+  })
+}
+
 test "a bad option is refused" with scenarios {
   with_tool(() => {
     expect run_command("canyon.gpx") == refusal("--start is needed (see --help)")

@@ -31,6 +31,21 @@ pub fn no_turnaround(hike: Hike, profile: [Station]) -> Text {
   "No safe turnaround: {reason}, with sunset at {hike.sunset} and a margin of {hike.margin} min.\n"
 }
 
+// Says where the times rest on a guess about the ground.
+pub fn warnings(track: Track) -> List<Text> {
+  var messages = List<Text>()
+  missing = track.points.count(point => point.elevation is none)
+  if missing > 0 {
+    messages.push("no elevation at {missing} of {track.points.size} points, so hills may be missed")
+  }
+
+  if track.segments > 1 {
+    messages.push("the track has {track.segments} segments, which were joined by straight lines")
+  }
+
+  messages
+}
+
 fn place(point: TrackPoint) -> Text {
   position = "{point.position.latitude.to_fixed(5)}, {point.position.longitude.to_fixed(5)}"
   elevation = point.elevation else return position
