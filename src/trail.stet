@@ -20,29 +20,29 @@ pub fn profile(points: [TrackPoint], min_hill: hills.Height) -> List<Station> {
   List.filled_by(points.size, at => Station { distance: distances[at], elevation: levels[at] })
 }
 
+// Only the totals are rounded. Rounding each leg would add up on a track with many short legs.
 fn distances_along(points: [TrackPoint]) -> List<Distance> {
-  var distances = List<Distance>(), total = 0
+  var distances = List<Distance>(), total = 0.0
   for at, point in points {
     if at > 0 {
-      total += distance_between(points[at - 1].position, point.position)
+      total += millimeters_between(points[at - 1].position, point.position)
     }
 
-    distances.push(total)
+    distances.push(total.ceil().to_int() else panic("no track in memory is a light-year long"))
   }
 
   distances
 }
 
-// The great-circle distance, by the haversine formula, rounded up to a millimeter.
-fn distance_between(a: Position, b: Position) -> Distance {
+// The great-circle distance, by the haversine formula.
+fn millimeters_between(a: Position, b: Position) -> F64 {
   north = ((b.latitude - a.latitude).to_radians() / 2.0).sin()
   east = ((b.longitude - a.longitude).to_radians() / 2.0).sin()
   narrowing = a.latitude.to_radians().cos() * b.latitude.to_radians().cos()
 
   // Rounding can take this just past 1 for points on opposite sides of the Earth.
   haversine = (north * north + narrowing * east * east).clamp(0.0, 1.0)
-  millimeters = 2.0 * earth_radius_mm * haversine.sqrt().asin()
-  millimeters.ceil().to_int() else panic("no two places are more than 20,016 km apart")
+  2.0 * earth_radius_mm * haversine.sqrt().asin()
 }
 
 // A gap between two known elevations gets an even slope. One at either end of the track is level.

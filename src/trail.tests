@@ -1,6 +1,7 @@
 fn meters_between(a: (gpx.Latitude, gpx.Longitude), b: (gpx.Latitude, gpx.Longitude)) -> Int {
   from = Position { latitude: a.0, longitude: a.1 }
-  distance_between(from, Position { latitude: b.0, longitude: b.1 }) / 1000
+  millimeters = millimeters_between(from, Position { latitude: b.0, longitude: b.1 })
+  (millimeters / 1000.0).floor().to_int() else panic("a distance is finite")
 }
 
 // A point on the equator, a number of steps of about 111 m to the east.
@@ -24,7 +25,16 @@ test "distances are right across the date line, over a pole and to the far side 
 
 test "distance is measured along the trail, even where it doubles back" {
   stations = profile([east(0, 0), east(2, 0), east(2, 0), east(1, 0)], 10_000)
-  expect stations.map(station => station.distance) == [0, 222_391, 222_391, 333_587]
+  expect stations.map(station => station.distance) == [0, 222_391, 222_391, 333_586]
+}
+
+test "many short legs are as long as one straight one" {
+  points = List.filled_by(1001, step => TrackPoint {
+    position: Position { latitude: F64(step) / 1e6, longitude: 0.0 },
+    elevation: 0,
+  })
+
+  expect distances_along(points).last() == 111_196
 }
 
 test "a missing elevation is filled in by distance, and never as sea level" {
