@@ -1,0 +1,43 @@
+#!/bin/sh
+# Runs the built program, $PROGRAM, on a very long and noisy track, and checks its exit codes.
+set -eu
+
+# A million points, about 11 cm apart, on 111 km of level ground with up to 4 m of jitter either way.
+awk 'BEGIN {
+  print "<gpx><trk><trkseg>"
+  for (i = 0; i < 1000000; i++)
+    printf "<trkpt lat=\"%.6f\" lon=\"8\"><ele>%d</ele><extensions><hr>120</hr></extensions></trkpt>\n",
+      46 + i / 1000000, 496 + i * 7 % 9
+  print "</trkseg></trk></gpx>"
+}' > long.gpx
+
+# Takes the exit code to expect, the file and the sunset.
+run() {
+  code=0
+  "$PROGRAM" "$2" --start 08:00 --sunset "$3" --margin 30 --pace 12 --climb 10 --descent 2 \
+    2> err || code=$?
+  [ "$code" = "$1" ] || { echo "expected exit code $1, but got $code: $(cat err)" >&2; exit 1; }
+}
+
+expect_text() {
+  grep -qF -- "$2" "$1" || { echo "expected '$2' in $1, but got: $(cat "$1")"; exit 1; }
+}
+
+# Eight hours at 5 km/h are 20 km each way, which is 179,864 steps of 111.195 mm.
+run 0 long.gpx 16:30 > out
+expect_text out 'track point 179865 of 1000000'
+expect_text out '19.999 km along the trail'
+expect_text out '11:59, after 0 m up and 0 m down'
+
+run 1 long.gpx 08:30 > out
+expect_text out 'No safe turnaround'
+
+head -n 1000 long.gpx > cut.gpx
+run 2 cut.gpx 16:30 > out
+expect_text err 'the file ends before </trkseg>'
+
+if [ -w /dev/full ]; then
+  echo '</trkseg></trk></gpx>' >> cut.gpx
+  run 3 cut.gpx 16:30 > /dev/full
+  expect_text err 'the answer was lost'
+fi
