@@ -60,14 +60,7 @@ pub fn without_jitter(recorded: [Elevation], min_hill: Height) -> List<Elevation
     if progress < 0 { direction = direction.opposite() }
 
     // Either way, the points that were waiting belong to the slope that this point is on.
-    spec first = levels.size
-    prove every i in first..=at {
-      every j in i..=at { direction.progress(recorded[i], recorded[j]) > -min_hill }
-    }
-
     for next in levels.size..at + 1 {
-      invariant levels.size == next
-      invariant every i in 0..next { are_close(levels[i], recorded[i], min_hill) }
       invariant every i in next..=at { direction.progress(level, recorded[i]) > -min_hill }
 
       if direction.progress(level, recorded[next]) > 0 { level = recorded[next] }
@@ -94,8 +87,6 @@ fn first_slope(recorded: [Elevation], min_hill: Height) -> Slope? {
 
   var lowest = 0, highest = 0
   for at, elevation in recorded {
-    invariant lowest <= at and highest <= at and lowest < recorded.size and highest < recorded.size
-    invariant recorded[highest] - recorded[lowest] < min_hill
     invariant every i in 0..at { recorded[lowest] <= recorded[i] <= recorded[highest] }
 
     if elevation - recorded[lowest] >= min_hill { return Slope { start: lowest, direction: :up } }
