@@ -18,3 +18,19 @@
 5. A real hill counts, from its foot to its top.
 6. Only my track counts, never a waypoint or an extension, and a damaged file is refused instead of
    being read in part.
+
+## Other rules
+- The walk starts at the file's first track point. All tracks and segments are walked in the file's
+  order, and the gaps between them are crossed in straight lines, with a warning.
+- Route points (`<rtept>`) aren't track points, so a file that has only those is refused. So is one
+  whose track never leaves its first point.
+- Distance is measured as on a map, on a sphere, which is within about 0.6% of the Earth's true
+  shape. Positions aren't smoothed, so a recording that wanders makes the trail longer.
+- A single bad reading that's off by a whole hill counts as a hill, which turns the hiker back early.
+- A point that leaves exactly the margin is safe.
+- The pace must be more than 0. The margin and the times for climb and descent can't be negative.
+  The three rates can have up to three decimal places.
+- An empty `<ele>` is a missing elevation. One that isn't a number from -1,000 to 10,000 m, such as
+  the placeholder -9999, gets the file refused, as does a position that isn't on the globe.
+- A file may be UTF-8, Latin-1 or UTF-16. It's refused if its DOCTYPE has declarations, or if a
+  track point's number is written with a reference such as `&#46;`.
