@@ -66,6 +66,14 @@ pub fn last_safe_turnaround(hike: Hike, profile: [Station]) -> Turnaround? {
       )
   }
 
+  // It's the last such minute: a hiker who leaves a minute later eats into the margin.
+  claim if result is some(turn) {
+    not keeps_margin(
+      hike,
+      ticks(turn.turn_by.minute + 1) + ticks_home(hike.pace, profile, turn.index),
+    )
+  }
+
   start = i128(hike.start.minute) * ticks_per_minute
   deadline = (i128(hike.sunset.minute) - hike.margin) * ticks_per_minute
   trips = trips_within(deadline - start, hike.pace, profile)
