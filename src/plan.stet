@@ -1,6 +1,6 @@
 // Chooses the turnaround point on an elevation profile.
 import ./clock { ClockTime }
-import ./walking { Pace, Station, leg_ticks, ticks_per_minute }
+import ./walking { Pace, Station, climb_to, descent_to, leg_ticks, ticks_per_minute }
 
 pub type Margin = Int where it >= 0, "can't be negative"  // In minutes.
 pub data Hike { start: ClockTime, sunset: ClockTime, margin: Margin, pace: Pace }
@@ -19,6 +19,23 @@ spec fn ticks_out(pace: Pace, profile: [Station], index: Int) -> Int {
 
 spec fn ticks_home(pace: Pace, profile: [Station], index: Int) -> Int {
   range_list(0, index).sum(at => leg_ticks(pace, profile[at + 1], profile[at]))
+}
+
+// What the hiker went down is charged as a climb on the way home, and what they climbed as a
+// descent.
+pub proof fn way_home_is_reversed(pace: Pace, profile: [Station], index: Int) {
+  require 0 <= index < profile.size
+  require every at in 1..profile.size { profile[at - 1].distance <= profile[at].distance }
+
+  spec level_ticks = (profile[index].distance - profile[0].distance) * pace.level.units
+  spec up = climb_to(profile, index)
+  spec down = descent_to(profile, index)
+  claim ticks_out(pace, profile, index)
+    == level_ticks + 10 * up * pace.climb.units + 10 * down * pace.descent.units
+  claim ticks_home(pace, profile, index)
+    == level_ticks + 10 * down * pace.climb.units + 10 * up * pace.descent.units
+
+  if index > 0 { way_home_is_reversed(pace, profile, index - 1) }
 }
 
 spec fn ticks(minutes: Int) -> Int { minutes * ticks_per_minute }

@@ -1,7 +1,7 @@
 // Words the answer for the hiker.
 import ./gpx { Track, TrackPoint }
 import ./plan { Hike, Turnaround }
-import ./walking { Distance, Station }
+import ./walking { Distance, Station, climb_to, descent_to }
 
 pub fn turnaround(hike: Hike, track: Track, profile: [Station], turn: Turnaround) -> Text {
   distance = profile[turn.index].distance
@@ -52,9 +52,20 @@ fn place(point: TrackPoint) -> Text {
   "{position}, elevation {meters(elevation)} m"
 }
 
+spec fn is_nearest_meter(whole: Int, millimeters: Int) -> Bool {
+  -500 < whole * 1000 - millimeters <= 500
+}
+
 fn meters_up_and_down(stations: [Station]) -> (Int, Int) {
+  require not stations.is_empty()
+
+  claim is_nearest_meter(result.0, climb_to(stations, stations.size - 1))
+  claim is_nearest_meter(result.1, descent_to(stations, stations.size - 1))
+
   var climb = 0, descent = 0
   for at in 1..stations.size {
+    invariant climb == climb_to(stations, at - 1) and descent == descent_to(stations, at - 1)
+
     rise = stations[at].elevation - stations[at - 1].elevation
     if rise > 0 { climb += rise } else { descent -= rise }
   }

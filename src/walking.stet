@@ -10,6 +10,15 @@ pub type Elevation = Int where -1_000_000 <= it <= 10_000_000
 // A place on the trail's elevation profile.
 pub data Station { distance: Distance, elevation: Elevation }
 
+// The millimeters that a hiker goes up in all, between the trailhead and a station.
+pub spec fn climb_to(profile: [Station], index: Int) -> Int {
+  range_list(0, index).sum(at => max(profile[at + 1].elevation - profile[at].elevation, 0))
+}
+
+pub spec fn descent_to(profile: [Station], index: Int) -> Int {
+  range_list(0, index).sum(at => max(profile[at].elevation - profile[at + 1].elevation, 0))
+}
+
 pub type Minutes = Decimal(3)
 pub type Rate = Minutes where it >= 0, "can't be negative"
 
