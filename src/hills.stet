@@ -6,6 +6,8 @@
 // recorded.
 import ./walking { Elevation }
 
+part proofs/hills
+
 pub type Height = Int where it >= 1  // In millimeters.
 
 type Direction = up | down
@@ -31,6 +33,43 @@ spec fn is_all_jitter(recorded: [Elevation], min_hill: Int) -> Bool {
   }
 }
 
+// The height gained in this direction. The claims don't use `progress`, so a slip there shows.
+spec fn gain(direction: Direction, from: Int, to: Int) -> Int {
+  if direction is :up { to - from } else { from - to }
+}
+
+spec fn never_reverses(levels: [Elevation], direction: Direction, from: Int, to: Int) -> Bool {
+  0 <= from <= to < levels.size
+    and every at in from + 1..=to { gain(direction, levels[at - 1], levels[at]) >= 0 }
+}
+
+// The levels run from one recorded height to another, a real hill away, with no ups and downs.
+spec fn is_real_slope(
+  recorded: [Elevation],
+  min_hill: Int,
+  levels: [Elevation],
+  direction: Direction,
+  from: Int,
+  to: Int,
+) -> Bool {
+  never_reverses(levels, direction, from, to)
+    and to < recorded.size
+    and levels[from] == recorded[from]
+    and levels[to] == recorded[to]
+    and gain(direction, recorded[from], recorded[to]) >= min_hill
+}
+
+// The step to `at` from the point before it is part of a real slope.
+spec fn is_real_step(recorded: [Elevation], min_hill: Int, levels: [Elevation], at: Int) -> Bool {
+  any direction: Direction {
+    any from in 0..at {
+      any to in at..levels.size {
+        is_real_slope(recorded, min_hill, levels, direction, from, to)
+      }
+    }
+  }
+}
+
 pub fn without_jitter(recorded: [Elevation], min_hill: Height) -> List<Elevation> {
   claim result.size == recorded.size
 
@@ -44,43 +83,78 @@ pub fn without_jitter(recorded: [Elevation], min_hill: Height) -> List<Elevation
     every level in result { level == recorded[0] }
   }
 
+  // Jitter adds nothing on a hilly track either: each step up or down is part of a real slope.
+  claim every at in 1..result.size {
+    result[at] == result[at - 1] or is_real_step(recorded, min_hill, result, at)
+  }
+
   if recorded.is_empty() { return [] }
   slope = first_slope(recorded, min_hill) else return List.filled(recorded.size, recorded[0])
   var direction = slope.direction, level = recorded[slope.start]
   var levels: List<Elevation> = List.filled(slope.start + 1, level)
+  spec var foot = slope.start  // Where the current slope began.
   for at in slope.start + 1..recorded.size {
     invariant levels.size <= at
     invariant every i in 0..levels.size { are_close(levels[i], recorded[i], min_hill) }
     invariant every i in levels.size..at { -min_hill < direction.progress(level, recorded[i]) < 0 }
+    invariant never_reverses(levels, direction, foot, levels.size - 1)
+    invariant levels[foot] == recorded[foot]
+    invariant level == levels[levels.size - 1] and level == recorded[levels.size - 1]
+    invariant if at <= slope.end {
+      foot == slope.start and direction == slope.direction
+    } else {
+      gain(direction, recorded[foot], level) >= min_hill
+    }
+
+    invariant are_real_steps(recorded, min_hill, levels, foot)
 
     progress = direction.progress(level, recorded[at])
 
     // It's too soon to tell whether a small reversal is jitter or the start of the next slope.
     if -min_hill < progress < 0 { continue }
-    if progress < 0 { direction = direction.opposite() }
+    if progress < 0 {
+      proof slope_is_done(recorded, min_hill, levels, direction, foot)
+      spec foot = levels.size - 1
+      direction = direction.opposite()
+    }
+
+    spec before = levels
 
     // Either way, the points that were waiting belong to the slope that this point is on.
     for next in levels.size..at + 1 {
       invariant every i in next..=at { direction.progress(level, recorded[i]) > -min_hill }
+      invariant levels.size == next and before.is_prefix_of(levels)
+      invariant never_reverses(levels, direction, foot, next - 1) and level == levels[next - 1]
+      invariant gain(direction, level, recorded[at]) >= 0
+      invariant if next > at { level == recorded[at] }
 
       if direction.progress(level, recorded[next]) > 0 { level = recorded[next] }
       levels.push(level)
     }
+
+    proof steps_stay_real(recorded, min_hill, before, levels, foot)
   }
 
+  proof slope_is_done(recorded, min_hill, levels, direction, foot)
+  spec before = levels
   levels.grow_to(recorded.size, level)
+  proof steps_stay_real(recorded, min_hill, before, levels, before.size - 1)
   levels
 }
 
-data Slope { start: Size, direction: Direction }
+// By the point `end`, the slope is high enough to be real.
+data Slope { start: Size, end: Size, direction: Direction }
 
 // Returns where the first real rise or fall begins, or none if there isn't one.
 fn first_slope(recorded: [Elevation], min_hill: Height) -> Slope? {
   require not recorded.is_empty()
 
   claim if result is some(slope) {
-    slope.start < recorded.size
-      and every at in 0..slope.start { are_close(recorded[slope.start], recorded[at], min_hill) }
+    slope.start < slope.end < recorded.size
+      and gain(slope.direction, recorded[slope.start], recorded[slope.end]) >= min_hill
+      and every at in 0..slope.end {
+        0 <= gain(slope.direction, recorded[slope.start], recorded[at]) < min_hill
+      }
   }
 
   claim (result is none) == is_all_jitter(recorded, min_hill)
@@ -89,9 +163,12 @@ fn first_slope(recorded: [Elevation], min_hill: Height) -> Slope? {
   for at, elevation in recorded {
     invariant every i in 0..at { recorded[lowest] <= recorded[i] <= recorded[highest] }
 
-    if elevation - recorded[lowest] >= min_hill { return Slope { start: lowest, direction: :up } }
+    if elevation - recorded[lowest] >= min_hill {
+      return Slope { start: lowest, end: at, direction: :up }
+    }
+
     if recorded[highest] - elevation >= min_hill {
-      return Slope { start: highest, direction: :down }
+      return Slope { start: highest, end: at, direction: :down }
     }
 
     if elevation < recorded[lowest] { lowest = at }
