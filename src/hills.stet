@@ -70,6 +70,36 @@ spec fn is_real_step(recorded: [Elevation], min_hill: Int, levels: [Elevation], 
   }
 }
 
+// The recording gains a real hill between two points, and stays between their heights on the way.
+spec fn is_hill(
+  recorded: [Elevation],
+  min_hill: Int,
+  direction: Direction,
+  from: Int,
+  to: Int,
+) -> Bool {
+  0 <= from < to < recorded.size
+    and gain(direction, recorded[from], recorded[to]) >= min_hill
+    and every at in from..to {
+      gain(direction, recorded[from], recorded[at]) >= 0
+        and gain(direction, recorded[at], recorded[to]) >= 0
+    }
+}
+
+// The levels count from this point's recorded height. If it's partway along a longer slope, they
+// may do so from an earlier point that's further back.
+spec fn counts_from(
+  recorded: [Elevation],
+  levels: [Elevation],
+  direction: Direction,
+  from: Int,
+) -> Bool {
+  from < recorded.size and any foot in 0..=from {
+    never_reverses(levels, direction, foot, from)
+      and gain(direction, levels[foot], recorded[from]) >= 0
+  }
+}
+
 pub fn without_jitter(recorded: [Elevation], min_hill: Height) -> List<Elevation> {
   claim result.size == recorded.size
 
@@ -86,6 +116,17 @@ pub fn without_jitter(recorded: [Elevation], min_hill: Height) -> List<Elevation
   // Jitter adds nothing on a hilly track either: each step up or down is part of a real slope.
   claim every at in 1..result.size {
     result[at] == result[at - 1] or is_real_step(recorded, min_hill, result, at)
+  }
+
+  // Nothing is shaved off either end of a real hill, whether it's walked up or down.
+  claim every direction: Direction {
+    every to in 0..recorded.size {
+      every from in 0..to {
+        if is_hill(recorded, min_hill, direction, from, to) {
+          counts_from(recorded, result, direction, from) and result[to] == recorded[to]
+        }
+      }
+    }
   }
 
   if recorded.is_empty() { return [] }
@@ -107,6 +148,14 @@ pub fn without_jitter(recorded: [Elevation], min_hill: Height) -> List<Elevation
     }
 
     invariant are_real_steps(recorded, min_hill, levels, foot)
+    invariant every i in foot..levels.size {
+      gain(direction, recorded[foot], recorded[i]) >= 0
+        and gain(direction, recorded[i], levels[i]) >= 0
+        and gain(direction, recorded[i], level) >= 0
+    }
+
+    invariant keeps_tops(recorded, min_hill, levels, at)
+    invariant keeps_feet(recorded, min_hill, levels, foot)
 
     progress = direction.progress(level, recorded[at])
 
@@ -114,6 +163,7 @@ pub fn without_jitter(recorded: [Elevation], min_hill: Height) -> List<Elevation
     if -min_hill < progress < 0 { continue }
     if progress < 0 {
       proof slope_is_done(recorded, min_hill, levels, direction, foot)
+      proof feet_are_done(recorded, min_hill, levels, direction, foot, levels.size)
       spec foot = levels.size - 1
       direction = direction.opposite()
     }
@@ -127,18 +177,24 @@ pub fn without_jitter(recorded: [Elevation], min_hill: Height) -> List<Elevation
       invariant never_reverses(levels, direction, foot, next - 1) and level == levels[next - 1]
       invariant gain(direction, level, recorded[at]) >= 0
       invariant if next > at { level == recorded[at] }
+      invariant every i in foot..next {
+        gain(direction, recorded[i], levels[i]) >= 0 and gain(direction, recorded[i], level) >= 0
+      }
 
       if direction.progress(level, recorded[next]) > 0 { level = recorded[next] }
       levels.push(level)
     }
 
     proof steps_stay_real(recorded, min_hill, before, levels, foot)
+    proof feet_stay_kept(recorded, min_hill, before, levels, foot)
   }
 
   proof slope_is_done(recorded, min_hill, levels, direction, foot)
   spec before = levels
   levels.grow_to(recorded.size, level)
   proof steps_stay_real(recorded, min_hill, before, levels, before.size - 1)
+  proof feet_stay_kept(recorded, min_hill, before, levels, foot)
+  proof feet_are_done(recorded, min_hill, levels, direction, foot, levels.size)
   levels
 }
 

@@ -31,3 +31,66 @@ proof fn steps_stay_real(
 
   claim are_real_steps(recorded, min_hill, levels, end)
 }
+
+// Each hill that ends before `end` has kept the height at which it ends.
+spec fn keeps_tops(recorded: [Elevation], min_hill: Int, levels: [Elevation], end: Int) -> Bool {
+  every direction: Direction {
+    every to in 0..end {
+      every from in 0..to {
+        if is_hill(recorded, min_hill, direction, from, to) {
+          to < levels.size and levels[to] == recorded[to]
+        }
+      }
+    }
+  }
+}
+
+// Each hill that begins before `end` is counted from its foot.
+spec fn keeps_feet(recorded: [Elevation], min_hill: Int, levels: [Elevation], end: Int) -> Bool {
+  every direction: Direction {
+    every from in 0..end {
+      every to in from..recorded.size {
+        if is_hill(recorded, min_hill, direction, from, to) {
+          counts_from(recorded, levels, direction, from)
+        }
+      }
+    }
+  }
+}
+
+proof fn feet_are_done(
+  recorded: [Elevation],
+  min_hill: Int,
+  levels: [Elevation],
+  direction: Direction,
+  foot: Int,
+  end: Int,
+) {
+  require keeps_feet(recorded, min_hill, levels, foot)
+  require end <= recorded.size, never_reverses(levels, direction, foot, end - 1)
+  require every at in foot..end {
+    gain(direction, levels[foot], recorded[at]) >= 0
+      and gain(direction, recorded[at], levels[at]) >= 0
+  }
+
+  claim keeps_feet(recorded, min_hill, levels, end)
+
+  prove every at in foot..end {
+    counts_from(recorded, levels, :up, at) and counts_from(recorded, levels, :down, at)
+  } by {
+    prove never_reverses(levels, direction, foot, at)
+    prove never_reverses(levels, :up, at, at) and never_reverses(levels, :down, at, at)
+  }
+}
+
+proof fn feet_stay_kept(
+  recorded: [Elevation],
+  min_hill: Int,
+  before: [Elevation],
+  levels: [Elevation],
+  end: Int,
+) {
+  require before.is_prefix_of(levels), keeps_feet(recorded, min_hill, before, end)
+
+  claim keeps_feet(recorded, min_hill, levels, end)
+}
