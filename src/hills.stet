@@ -198,6 +198,48 @@ pub fn without_jitter(recorded: [Elevation], min_hill: Height) -> List<Elevation
   levels
 }
 
+// All that's climbed, or all that's descended, between the first point and this one.
+spec fn total_gain(levels: [Elevation], direction: Direction, to: Int) -> Int {
+  range_list(0, to).sum(at => max(gain(direction, levels[at], levels[at + 1]), 0))
+}
+
+// A hiker who turns around anywhere is charged in full for any real rise or fall that lies behind,
+// whatever its shape.
+pub proof fn no_hill_is_undercharged(
+  recorded: [Elevation],
+  min_hill: Height,
+  direction: Direction,
+  from: Int,
+  to: Int,
+) {
+  require 0 <= from < to < recorded.size
+  require gain(direction, recorded[from], recorded[to]) >= min_hill
+
+  claim total_gain(without_jitter(recorded, min_hill), direction, to)
+    >= gain(direction, recorded[from], recorded[to])
+
+  levels = without_jitter(recorded, min_hill)
+  kept_hills_are_charged(recorded, min_hill, levels, direction, from, to)
+}
+
+// On ground that only rises, readings that are off by less than half a hill never invent a descent,
+// and likewise on ground that only falls.
+pub proof fn noise_invents_no_hill(
+  ground: [Elevation],
+  recorded: [Elevation],
+  min_hill: Height,
+  direction: Direction,
+) {
+  require recorded.size == ground.size, never_reverses(ground, direction, 0, ground.size - 1)
+  require every at in 0..ground.size { are_close(2 * recorded[at], 2 * ground[at], min_hill) }
+
+  claim never_reverses(without_jitter(recorded, min_hill), direction, 0, ground.size - 1)
+
+  prove every to in 0..ground.size {
+    every from in 0..to { gain(direction, ground[from], ground[to]) >= 0 }
+  }
+}
+
 // By the point `end`, the slope is high enough to be real.
 data Slope { start: Size, end: Size, direction: Direction }
 

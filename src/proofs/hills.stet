@@ -94,3 +94,46 @@ proof fn feet_stay_kept(
 
   claim keeps_feet(recorded, min_hill, levels, end)
 }
+
+proof fn gain_is_in_total(levels: [Elevation], direction: Direction, from: Int, to: Int) {
+  require 0 <= from <= to < levels.size
+
+  claim total_gain(levels, direction, to) - total_gain(levels, direction, from)
+    >= max(gain(direction, levels[from], levels[to]), 0)
+
+  if from < to { gain_is_in_total(levels, direction, from, to - 1) }
+}
+
+// A rise that isn't itself a hill has a higher one inside it.
+proof fn kept_hills_are_charged(
+  recorded: [Elevation],
+  min_hill: Height,
+  levels: [Elevation],
+  direction: Direction,
+  from: Int,
+  to: Int,
+) {
+  require 0 <= from < to < recorded.size, levels.size == recorded.size
+  require keeps_tops(recorded, min_hill, levels, recorded.size)
+  require keeps_feet(recorded, min_hill, levels, recorded.size)
+  require gain(direction, recorded[from], recorded[to]) >= min_hill
+  decreases to - from
+
+  claim total_gain(levels, direction, to) >= gain(direction, recorded[from], recorded[to])
+
+  between = recorded[from..to]
+  if between.find_where(height => gain(direction, recorded[from], height) < 0) is some(lower) {
+    kept_hills_are_charged(recorded, min_hill, levels, direction, from + lower, to)
+  } else if between.find_where(height => gain(direction, height, recorded[to]) < 0)
+      is some(higher) {
+    kept_hills_are_charged(recorded, min_hill, levels, direction, from, from + higher)
+    gain_is_in_total(levels, direction, from + higher, to)
+  } else {
+    prove is_hill(recorded, min_hill, direction, from, to)
+    prove every foot in 0..=from {
+      total_gain(levels, direction, to) >= gain(direction, levels[foot], levels[to])
+    } by {
+      gain_is_in_total(levels, direction, foot, to)
+    }
+  }
+}
