@@ -5,6 +5,8 @@ import ./walking { Distance, Elevation, Station }
 
 const earth_radius_mm = 6_371_008_800.0
 
+type Length = F64 where it >= 0.0  // In millimeters.
+
 pub table TrailError | message: Str {
   no_points          | "it has no track points (waypoints and route points don't count)"
   no_length          | "its track never leaves the first point"
@@ -20,18 +22,46 @@ pub fn profile(points: [TrackPoint], min_hill: hills.Height) -> List<Station> {
   List.filled_by(points.size, at => Station { distance: distances[at], elevation: levels[at] })
 }
 
+// The millimeters from the first point to this one, a leg at a time.
+spec fn walked(points: [TrackPoint], to: Int) -> F64 {
+  if not (0 < to < points.size) { return 0.0 }
+  walked(points, to - 1) + millimeters_between(points[to - 1].position, points[to].position)
+}
+
 // Only the totals are rounded. Rounding each leg would add up on a track with many short legs.
 fn distances_along(points: [TrackPoint]) -> List<Distance> {
+  claim result.size == points.size
+  claim every at, distance in result { walked(points, at).ceil().to_int() == distance }
+  claim if result.first() is some(first) { first == 0 }
+  claim result.is_sorted()
+
   var distances = List<Distance>(), total = 0.0
   for at, point in points {
+    invariant distances.size == at and identical(total, walked(points, at - 1)) and total >= 0.0
+    invariant every i, distance in distances { walked(points, i).ceil().to_int() == distance }
+    invariant if at > 0 {
+      total.ceil().to_int() == distances[at - 1] and distances[0] == 0
+    }
+
+    invariant distances.is_sorted()
+
     if at > 0 {
-      total += millimeters_between(points[at - 1].position, point.position)
+      spec before = total
+      leg: Length = millimeters_between(points[at - 1].position, point.position)
+      total += leg
+      proof rounding_keeps_order(before, total)
     }
 
     distances.push(total.ceil().to_int() else panic("no track in memory is a light-year long"))
   }
 
   distances
+}
+
+proof fn rounding_keeps_order(short: F64, long: F64) {
+  require 0.0 <= short <= long
+
+  claim if short.ceil().to_int() is some(a) and long.ceil().to_int() is some(b) { a <= b }
 }
 
 // The great-circle distance, by the haversine formula.

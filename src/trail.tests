@@ -23,6 +23,20 @@ test "distances are right across the date line, over a pole and to the far side 
   expect meters_between((30.0, 10.0), (-30.0, -170.0)) == 20_015_114
 }
 
+// The point on a sphere of radius 1.
+fn in_space(position: Position) -> (F64, F64, F64) {
+  (north, east) = (position.latitude.to_radians(), position.longitude.to_radians())
+  (north.cos() * east.cos(), north.cos() * east.sin(), north.sin())
+}
+
+test "a leg anywhere on the globe spans the chord between its ends" (a: Position, b: Position) {
+  (from, to) = (in_space(a), in_space(b))
+  chord = ((to.0 - from.0).powi(2) + (to.1 - from.1).powi(2) + (to.2 - from.2).powi(2)).sqrt()
+  angle = millimeters_between(a, b) / 6_371_008_800.0
+  expect angle <= 3.1416
+  expect (2.0 * (angle / 2.0).sin() - chord).abs() < 1e-12
+}
+
 test "distance is measured along the trail, even where it doubles back" {
   stations = profile([east(0, 0), east(2, 0), east(2, 0), east(1, 0)], 10_000)
   expect stations.map(station => station.distance) == [0, 222_391, 222_391, 333_586]
