@@ -75,14 +75,88 @@ fn millimeters_between(a: Position, b: Position) -> F64 {
   2.0 * earth_radius_mm * haversine.sqrt().asin()
 }
 
+spec fn are_missing(points: [TrackPoint], from: Int, to: Int) -> Bool {
+  0 <= from and to <= points.size and every at in from..to { points[at].elevation is none }
+}
+
+// Less than a millimeter above or below the straight line between two stations.
+spec fn is_on_slope(from: Station, to: Station, distance: Int, elevation: Int) -> Bool {
+  run = to.distance - from.distance
+  if run == 0 { return elevation == from.elevation }
+  on_line = (to.elevation - from.elevation) * (distance - from.distance)
+  -run < (elevation - from.elevation) * run - on_line < run
+}
+
+// The rules for the elevations that have been worked out so far.
+spec fn keeps_recorded(points: [TrackPoint], filled: [Elevation]) -> Bool {
+  filled.size <= points.size and every at, elevation in filled {
+    points[at].elevation is none or points[at].elevation == elevation
+  }
+}
+
+spec fn has_level_ends(points: [TrackPoint], filled: [Elevation]) -> Bool {
+  every at in 1..filled.size {
+    if are_missing(points, 0, at) or are_missing(points, at, points.size) {
+      filled[at] == filled[at - 1]
+    }
+  }
+}
+
+spec fn has_even_gaps(points: [TrackPoint], distances: [Distance], filled: [Elevation]) -> Bool {
+  filled.size <= points.size == distances.size and every to in 0..filled.size {
+    every from in 0..to {
+      if points[from].elevation is some(first)
+          and points[to].elevation is some(last)
+          and are_missing(points, from + 1, to) {
+        every at in from + 1..to {
+          is_on_slope(
+            Station { distance: distances[from], elevation: first },
+            Station { distance: distances[to], elevation: last },
+            distances[at],
+            filled[at],
+          )
+        }
+      }
+    }
+  }
+}
+
 // A gap between two known elevations gets an even slope. One at either end of the track is level.
 fn filled_elevations(points: [TrackPoint], distances: [Distance]) -> List<Elevation> {
+  proved require distances.size == points.size, distances.is_sorted()
+
+  claim fails == are_missing(points, 0, points.size)
+  claim if succeeds {
+    result.size == points.size and keeps_recorded(points, result)
+  }
+
+  claim if succeeds {
+    has_level_ends(points, result) and has_even_gaps(points, distances, result)
+  }
+
   var elevations = List<Elevation>()
   var last_known: Station? = none
   for at, point in points {
+    invariant elevations.size <= at and are_missing(points, elevations.size, at)
+    invariant match last_known {
+      none => elevations.is_empty()
+      some(known) => not elevations.is_empty()
+        and points[elevations.size - 1].elevation == known.elevation
+        and distances[elevations.size - 1] == known.distance
+    }
+
+    invariant keeps_recorded(points, elevations) and has_level_ends(points, elevations)
+    invariant has_even_gaps(points, distances, elevations)
+
     elevation = point.elevation else continue
     known = Station { distance: distances[at], elevation }
-    for distance in distances[elevations.size..at] {
+    spec before = elevations
+    for done, distance in distances[elevations.size..at] {
+      invariant elevations.size == before.size + done and before.is_prefix_of(elevations)
+      invariant every i in before.size..elevations.size {
+        is_on_slope(last_known else known, known, distances[i], elevations[i])
+      }
+
       elevations.push(elevation_between(last_known else known, known, distance))
     }
 
@@ -96,6 +170,8 @@ fn filled_elevations(points: [TrackPoint], distances: [Distance]) -> List<Elevat
 }
 
 fn elevation_between(from: Station, to: Station, distance: Distance) -> Elevation {
+  claim if from.distance <= to.distance { is_on_slope(from, to, distance, result) }
+
   if from.distance == to.distance { return from.elevation }
   rise = i128(to.elevation - from.elevation)
   from.elevation + Int(rise * (distance - from.distance) / (to.distance - from.distance))
