@@ -15,6 +15,33 @@ pub table TrailError | message: Str {
 
 // Returns a station for each point, with missing elevations filled in and the jitter taken out.
 pub fn profile(points: [TrackPoint], min_hill: hills.Height) -> List<Station> {
+  // A track is refused only if it has no length or no elevations.
+  claim fails
+    == (rounded_distance(points, points.size - 1) == 0 or are_missing(points, 0, points.size))
+
+  claim if succeeds { result.size == points.size and result[0].distance == 0 }
+  claim if succeeds {
+    every at, station in result { rounded_distance(points, at) == station.distance }
+  }
+
+  claim if succeeds {
+    every at in 1..result.size { result[at - 1].distance <= result[at].distance }
+  }
+
+  claim if succeeds {
+    result.map(station => station.elevation)
+      == hills.without_jitter(filled_elevations(points, distances_along(points)), min_hill)
+  }
+
+  // Each station stays near the height that was recorded at its own point.
+  claim if succeeds {
+    every at, point in points {
+      if point.elevation is some(recorded) {
+        -min_hill < result[at].elevation - recorded < min_hill
+      }
+    }
+  }
+
   if points.is_empty() { fail TrailError.no_points }
   distances = distances_along(points)
   if distances.last() == 0 { fail TrailError.no_length }
@@ -28,17 +55,21 @@ spec fn walked(points: [TrackPoint], to: Int) -> F64 {
   walked(points, to - 1) + millimeters_between(points[to - 1].position, points[to].position)
 }
 
+spec fn rounded_distance(points: [TrackPoint], to: Int) -> Int? {
+  walked(points, to).ceil().to_int()
+}
+
 // Only the totals are rounded. Rounding each leg would add up on a track with many short legs.
 fn distances_along(points: [TrackPoint]) -> List<Distance> {
   claim result.size == points.size
-  claim every at, distance in result { walked(points, at).ceil().to_int() == distance }
+  claim every at, distance in result { rounded_distance(points, at) == distance }
   claim if result.first() is some(first) { first == 0 }
   claim result.is_sorted()
 
   var distances = List<Distance>(), total = 0.0
   for at, point in points {
     invariant distances.size == at and identical(total, walked(points, at - 1)) and total >= 0.0
-    invariant every i, distance in distances { walked(points, i).ceil().to_int() == distance }
+    invariant every i, distance in distances { rounded_distance(points, i) == distance }
     invariant if at > 0 {
       total.ceil().to_int() == distances[at - 1] and distances[0] == 0
     }
