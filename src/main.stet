@@ -47,7 +47,51 @@ fn complain(exit_code: u8, message: Str) -> u8 {
   io.report(exit_code, "turnaround: {system.unquoted_line(message)}")
 }
 
+spec fn is_as_asked(hike: plan.Hike, options: Options) -> Bool {
+  hike.start == options.start
+    and hike.sunset == options.sunset
+    and hike.margin == options.margin
+    and hike.pace.level == options.pace
+    and hike.pace.climb == options.climb
+    and hike.pace.descent == options.descent
+}
+
 fn main() -> u8 {
+  // The profile is made from the whole track, at the hiker's smallest hill.
+  claim before gpx.read(file) {
+    any io.read(_, _) returned contents { contents == file }
+  }
+
+  claim before trail.profile(points, min_hill) {
+    (any gpx.read(_) returned track { identical(track.points, points) })
+      and any cli.read<Options>(_, _, _, _, _) returned options {
+        min_hill == options.min_hill * 1000
+      }
+  }
+
+  // The turnaround is chosen on that profile, with the hiker's own times and pace.
+  claim before plan.last_safe_turnaround(hike, profile) {
+    (any trail.profile(_, _) returned stations { stations == profile })
+      and any cli.read<Options>(_, _, _, _, _) returned options { is_as_asked(hike, options) }
+  }
+
+  // The answer is worded from that choice, and the exit code agrees with it.
+  claim before report.turnaround(hike, track, profile, turn) {
+    (any gpx.read(_) returned read { identical(read, track) })
+      and any plan.last_safe_turnaround(asked, stations) returned choice {
+        asked == hike and stations == profile and choice == turn
+      }
+  }
+
+  claim if result == found {
+    any report.turnaround(_, _, _, _) returned answer { io.printed() == answer.bytes }
+  }
+
+  claim if result == none_is_safe {
+    plan.last_safe_turnaround returned none
+      and any report.no_turnaround(_, _) returned answer { io.printed() == answer.bytes }
+  }
+
   options = cli.read<Options>("turnaround") catch e { return cli.report(e) }
   name = options.file.text()
   contents = io.read(options.file.path()) catch e { return complain(bad_input, "{e.unquoted()}") }
