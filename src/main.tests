@@ -1,5 +1,7 @@
 // These tests run the real main on a simulated machine.
+import random
 import server/scenarios { CommandResult, run_command, write_file }
+import ./model { Fix, Request, decimal }
 
 // A track that runs due north, with a point every 0.009 degrees, which is 1,000.76 m.
 fn track_north(elevations: [Int]) -> Text {
@@ -167,4 +169,93 @@ test "the answer matches a hiker who walks it" (
     expect actual.exit_code == exit_code
     for part in expected { expect actual.stdout.contains(part) }
   })
+}
+
+// The Alps, below sea level, across the equator and the meridian, the date line and the far north.
+const trailheads = [
+  (4_650_000, 800_000, 15_000),
+  (3_150_000, 3_550_000, -4000),
+  (-300, -200, 20),
+  (-1_680_000, 17_999_800, 3000),
+  (7_820_000, -1_560_000, 5000),
+]
+
+// A track that wanders in uneven steps and sometimes stands still, over jitter and real hills, with
+// some elevations missing. Half of its rises are in whole meters, so that heights often tie.
+fn wandering_track(edit rng: random.Rng) -> List<Fix> {
+  trailhead = trailheads[rng.below(trailheads.size)]
+  var north = trailhead.0, east = trailhead.1, height = trailhead.2, fixes = List<Fix>()
+  grain = [1, 10][rng.below(2)]
+  for _ in 0..1 + rng.below(16) {
+    elevation: Int? = if rng.below(5) == 0 { none } else { height }
+    fixes.push(Fix { north, east, elevation, starts_segment: rng.below(12) == 0 })
+    stride = [0, 5, 300, 900][rng.below(4)]
+    north += rng.below(2 * stride + 1) - stride
+    east =
+      (east + rng.below(2 * stride + 1) - stride + 18_000_000).floor_mod(36_000_000) - 18_000_000
+    reach = [30, 100, 100, 350][rng.below(4)] / grain
+    height += (rng.below(2 * reach + 1) - reach) * grain
+  }
+
+  fixes
+}
+
+// The waypoint, the route and the extensions would all change the answer if they were read.
+fn as_gpx(fixes: [Fix]) -> Text {
+  decoy = "lat='1' lon='1'><ele>8000</ele>"
+  var text = "<gpx><wpt {decoy}</wpt><rte><rtept {decoy}</rtept></rte><trk><trkseg>\n"
+  for fix in fixes {
+    if fix.starts_segment { text.add("</trkseg><trkseg>\n") }
+    text.add("<trkpt lat='{decimal(fix.north, 5)}' lon='{decimal(fix.east, 5)}'>")
+    if fix.elevation is some(tenths) { text.add("<ele>{decimal(tenths, 1)}</ele>") }
+    text.add("<extensions><ele>8000</ele><trkpt {decoy}</trkpt></extensions></trkpt>\n")
+  }
+
+  text + "</trkseg></trk></gpx>"
+}
+
+// The daylight usually runs out partway, and often within a minute of some point's round trip.
+fn request_for(fixes: [Fix], edit rng: random.Rng) -> Request {
+  var request = Request {
+    start: rng.below(16 * 60),
+    sunset: 0,
+    margin: rng.below(60),
+    pace: 1 + rng.below(25_000),
+    climb: rng.below(20_000),
+    descent: rng.below(10_000),
+    min_hill: [1, 4, 10, 10, 25][rng.below(5)],
+  }
+
+  if model.flaw(fixes) is not none { return request }
+  way = model.survey(fixes, request.min_hill)[..1 + rng.below(fixes.size)]
+  spare = [-1, 0, 1, rng.below(60)][rng.below(4)]
+  sunset = request.start + model.minutes_there_and_back(way, request) + request.margin + spare
+  request.sunset = sunset.clamp(0, 24 * 60 - 1)
+  request
+}
+
+fn as_options(request: Request) -> Text {
+  times = "--start {model.clock(request.start)} --sunset {model.clock(request.sunset)}"
+  slopes = "--climb {decimal(request.climb, 3)} --descent {decimal(request.descent, 3)}"
+  hill = if request.min_hill == 10 { "" } else { " --min-hill {request.min_hill}" }
+  "{times} --margin {request.margin} --pace {decimal(request.pace, 3)} {slopes}{hill}"
+}
+
+fn expected_result(fixes: [Fix], request: Request) -> CommandResult {
+  if model.flaw(fixes) is some(reason) { return refusal("a.gpx: {reason}") }
+  (exit_code, stdout) = model.answer(fixes, request)
+  CommandResult { exit_code, stdout, stderr: model.warnings(fixes) }
+}
+
+test "all that's printed for a wandering, noisy track matches the model" (seed: u64)
+    with scenarios {
+  var rng = random.new(seed)
+  with_tool(
+    () => for _ in 0..5 {
+      fixes = wandering_track(edit rng)
+      request = request_for(fixes, edit rng)
+      write_file("a.gpx", as_gpx(fixes))
+      expect run_command("a.gpx {as_options(request)}") == expected_result(fixes, request)
+    }
+  )
 }

@@ -1,0 +1,181 @@
+// A slow model of the whole command, which shares no code with it. Lengths are in millimeters.
+
+// The position is in hundred-thousandths of a degree, and the elevation in tenths of a meter.
+pub data Fix { north: Int, east: Int, elevation: Int?, starts_segment: Bool }
+
+// The times are in minutes, the rates in thousandths of a minute, and the hill in meters.
+pub data Request {
+  start: Int,
+  sunset: Int,
+  margin: Int,
+  pace: Int,
+  climb: Int,
+  descent: Int,
+  min_hill: Int,
+}
+
+pub data Spot { distance: Int, level: Int }
+
+// Times are worked out exactly, in billionths of a minute.
+const minute = 1_000_000_000
+
+pub fn decimal(units: Int, places: Int) -> Text {
+  sign = if units < 0 { "-" } else { "" }
+  "{sign}{units.abs() / 10.pow(places)}.{(units.abs() % 10.pow(places)).zero_pad(places)}"
+}
+
+pub fn clock(minutes: Int) -> Text { "{(minutes / 60).zero_pad(2)}:{(minutes % 60).zero_pad(2)}" }
+
+fn in_space(fix: Fix) -> [F64; 3] {
+  (north, east) = ((F64(fix.north) / 1e5).to_radians(), (F64(fix.east) / 1e5).to_radians())
+  [north.cos() * east.cos(), north.cos() * east.sin(), north.sin()]
+}
+
+// Each leg is the arc over the straight line through the Earth.
+fn distance_to(fixes: [Fix], to: Int) -> Int {
+  var angle = 0.0
+  for at in 0..to {
+    (a, b) = (in_space(fixes[at]), in_space(fixes[at + 1]))
+    chord = ((a[0] - b[0]).powi(2) + (a[1] - b[1]).powi(2) + (a[2] - b[2]).powi(2)).sqrt()
+    angle += 2.0 * (chord / 2.0).asin()
+  }
+
+  (angle * 6_371_008_800.0).ceil().to_int() else panic("the model's tracks are short")
+}
+
+fn height_at(fixes: [Fix], distances: [Int], at: Int) -> Int {
+  var known = List<(Int, Int)>()
+  for i, fix in fixes {
+    if fix.elevation is some(tenths) { known.push((i, tenths * 100)) }
+  }
+
+  (from, first) = known.last_where(pair => pair.0 <= at) else known[0]
+  (to, last) = known.first_where(pair => pair.0 >= at) else known[known.size - 1]
+  run = distances[to] - distances[from]
+  if run == 0 {
+    first
+  } else {
+    first + (last - first) * (distances[at] - distances[from]) / run
+  }
+}
+
+// The sign is 1 for a rise, and -1 for a fall.
+data Hill { from: Int, to: Int, sign: Int }
+
+// Every stretch that rises or falls by a real hill between its lowest and its highest point, and
+// has no hill the other way inside it.
+fn real_hills(heights: [Int], min_hill: Int) -> List<Hill> {
+  var hills = List<Hill>()
+  for from in 0..heights.size {
+    for to in from + 1..heights.size {
+      (low, high) = (min(heights[from], heights[to]), max(heights[from], heights[to]))
+      if high - low >= min_hill and heights[from..to].all(height => low <= height <= high) {
+        hills.push(Hill { from, to, sign: (heights[to] - heights[from]).sign() })
+      }
+    }
+  }
+
+  hills.filter(hill => {
+    not hills.any(
+      inner => inner.sign != hill.sign and hill.from <= inner.from and inner.to <= hill.to
+    )
+  })
+}
+
+// On a hill the level follows the recording, but never backward. Anywhere else it stays as it is.
+fn levels(heights: [Int], min_hill: Int) -> List<Int> {
+  hills = real_hills(heights, min_hill)
+  var level = heights[hills.first()?.from else 0], levels = List<Int>()
+  for at, height in heights {
+    if hills.first_where(hill => hill.from < at <= hill.to) is some(hill) {
+      level = if hill.sign > 0 { max(level, height) } else { min(level, height) }
+    }
+
+    levels.push(level)
+  }
+
+  levels
+}
+
+// Returns why the track can't be timed, or none if it can.
+pub fn flaw(fixes: [Fix]) -> Text? {
+  if distance_to(fixes, fixes.size - 1) == 0 { return "its track never leaves the first point" }
+  if fixes.any(fix => fix.elevation is not none) { return none }
+  "its track has no elevations, so the hills can't be timed"
+}
+
+pub fn survey(fixes: [Fix], min_hill: Int) -> List<Spot> {
+  distances = List.filled_by(fixes.size, at => distance_to(fixes, at))
+  heights = List.filled_by(fixes.size, at => height_at(fixes, distances, at))
+  leveled = levels(heights, min_hill * 1000)
+  List.filled_by(fixes.size, at => Spot { distance: distances[at], level: leveled[at] })
+}
+
+fn climb(way: [Spot]) -> Int {
+  var total = 0
+  for at in 1..way.size { total += max(way[at].level - way[at - 1].level, 0) }
+  total
+}
+
+fn time_to_walk(way: [Spot], request: Request) -> Int {
+  length = (way[way.size - 1].distance - way[0].distance).abs()
+  length * request.pace
+    + 10 * (climb(way) * request.climb + climb(way.reversed()) * request.descent)
+}
+
+pub fn minutes_there_and_back(way: [Spot], request: Request) -> Int {
+  (time_to_walk(way, request) + time_to_walk(way.reversed(), request)).ceil_div(minute)
+}
+
+fn kilometers(spot: Spot) -> Text { "{decimal(spot.distance / 1000, 3)} km" }
+
+// Returns the exit code, and all that's printed on standard output.
+pub fn answer(fixes: [Fix], request: Request) -> (u8, Text) {
+  spots = survey(fixes, request.min_hill)
+  deadline = request.sunset - request.margin
+  for at in reverse 0..spots.size {
+    way = spots[..at + 1]
+    back_at = request.start + minutes_there_and_back(way, request)
+    if spots[at].distance == 0 or back_at > deadline { continue }
+    reach_at = request.start + time_to_walk(way, request) / minute
+    turn_by = deadline - time_to_walk(way.reversed(), request).ceil_div(minute)
+    (up, down) = ((climb(way) + 500) / 1000, (climb(way.reversed()) + 500) / 1000)
+    var place = "{decimal(fixes[at].north, 5)}, {decimal(fixes[at].east, 5)}"
+    if fixes[at].elevation is some(tenths) { place += ", elevation {(tenths + 5).floor_div(10)} m" }
+    end = if way.size == spots.size { ", the trail's end" } else { "" }
+    lines = """
+      Turn around at  {place} (track point {way.size} of {spots.size}{end})
+      Distance        {kilometers(spots[at])} along the trail
+      Reach it at     {clock(reach_at)}, after {up} m up and {down} m down
+      Turn back by    {clock(turn_by)} at the latest
+      Back at         {clock(back_at)} without a rest, {request.sunset - back_at} min before sunset
+
+      """
+    return (0, lines)
+  }
+
+  nearest = spots.filter(spot => spot.distance > 0)[0]
+  reason = if request.start >= deadline {
+    "a start at {clock(request.start)} leaves no time to walk"
+  } else {
+    "even the first track point, {kilometers(nearest)} out, is too far"
+  }
+
+  limits = "sunset at {clock(request.sunset)} and a margin of {request.margin} min"
+  (1, "No safe turnaround: {reason}, with {limits}.\n")
+}
+
+pub fn warnings(fixes: [Fix]) -> Text {
+  var lines = List<Text>()
+  missing = fixes.count(fix => fix.elevation is none)
+  if missing > 0 {
+    lines.push("no elevation at {missing} of {fixes.size} points, so hills may be missed")
+  }
+
+  segments = 1 + fixes[1..].count(fix => fix.starts_segment)
+  if segments > 1 {
+    lines.push("the track has {segments} segments, which were joined by straight lines")
+  }
+
+  lines.map(line => "turnaround: warning: {line}\n").join("")
+}
