@@ -1,4 +1,5 @@
 // Reads the track points of a GPX 1.0 or 1.1 file.
+import scan
 import ./elements { Element, Reader }
 import ./walking { Elevation }
 
@@ -12,6 +13,10 @@ pub data Track { points: List<TrackPoint> = [], segments: Int = 0 }
 
 pub fn read(file: [u8]) -> Track {
   document = decoded(file)
+  if wiped_at(file) is some(at) {
+    fail scan.new(document).error_at(decoded(file[..at]).size, "part of the file has been wiped")
+  }
+
   var reader = Reader(document)
   root = reader.root()
 
@@ -36,6 +41,10 @@ pub fn read(file: [u8]) -> Track {
   reader.finish()
   track
 }
+
+// A failed write or memory card leaves a block of zeros or of 0xff, and the tags on either side of
+// it may happen to match. No text has eight of those in a row, and fewer can't hide a point.
+fn wiped_at(file: [u8]) -> Size? { file.find_bytes([0x00; 8]) else file.find_bytes([0xff; 8]) }
 
 // Apart from UTF-16, every encoding that GPX files use writes tags and numbers in ASCII. Other
 // characters are only in names and descriptions, so it doesn't matter if they're lost.

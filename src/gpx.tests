@@ -89,3 +89,36 @@ test "a changed byte never causes a panic or a hang" (position: u16, byte: u8) {
   file[Int(position) % file.size] = byte
   _ = read(file) catch _ {}
 }
+
+// Points as a logger writes them. A wiped block can begin in one's time and end in another's.
+fn logged_points(count: Int) -> Text {
+  in_segment(
+    "<trkpt lat='1' lon='2'><ele>3</ele><time>2026-06-01T09:00:00Z</time></trkpt>\n".repeat(count)
+  )
+}
+
+test "a file with a wiped block anywhere is refused" {
+  blank: u8 = each(0x00, 0xff)
+  size = each(8, 512)
+  text = logged_points(12)
+  file = each(copy text.bytes, concat([[0xff, 0xfe], text.bytes.flat_map(byte => [byte, 0])]))
+  for at in 0..=file.size - size {
+    expect read(concat([file[..at], List.filled(size, blank), file[at + size..]])) fails _
+  }
+}
+
+test "a wiped block is reported where it begins" {
+  file = concat(["<gpx>\n<name>é", List.filled(8, u8(0xff)), "</name></gpx>"])
+  expect read(file) fails scan.ParseError { line: 2, column: 8, .. }
+
+  // In UTF-16, that can be partway through a character.
+  expect read(concat([
+    [0xfe, 0xff, 0xd8, 0x3d, 0xde],
+    List.filled(9, u8(0)),
+  ])) fails scan.ParseError { message: "part of the file has been wiped", .. }
+}
+
+test "a long name in another encoding isn't taken for a wiped block" {
+  name = List.filled_by(64, at => u8(0xc0 + at))
+  expect read(concat(["<gpx><name>", name, "</name></gpx>"])) == Track {}
+}
