@@ -35,4 +35,4 @@
 - A file may be UTF-8, Latin-1 or UTF-16. It's refused if its DOCTYPE has declarations, or if a
   track point's number is written with a reference such as `&#46;`.
 - A file with eight bytes in a row that are all 0, or all 0xFF, has been partly wiped, and is
-  refused.
+  refused. So is one with a stray `>` between its tracks, segments or points, or inside a point.

@@ -46,7 +46,7 @@ pub fn Reader.root(edit self) -> Element {
 
 // Enters the current element's next child. If there are no more, it leaves the current element.
 pub fn Reader.next_child(edit self) -> Element? {
-  _ = @text_before_tag()
+  _ = @text_before_tag(is_between_children: true)
   @next_tag()
 }
 
@@ -55,7 +55,10 @@ pub fn Reader.skip(edit self) {
   require not @open.is_empty()
 
   depth = @open.size
-  while @open.size >= depth { _ = @next_child() }
+  while @open.size >= depth {
+    _ = @text_before_tag()
+    _ = @next_tag()
+  }
 }
 
 // Returns the text of the current element, which can't have children, and leaves it.
@@ -95,11 +98,19 @@ fn Reader.enclosed(edit self, opener: Str, closer: Str) -> Text? {
   inside
 }
 
-fn Reader.text_before_tag(edit self) -> Text {
+fn Reader.text_before_tag(edit self, is_between_children: Bool = false) -> Text {
   var text = ""
   if @is_self_closed { return text }
   loop {
-    text.add(@scanner.eat_until('<'))
+    start = @scanner.offset()
+    plain = @scanner.eat_until('<')
+
+    // Otherwise a child that has lost its < would be passed over as text.
+    if is_between_children and plain.find('>') is some(at) {
+      fail @scanner.error_at(start + at, "this > ends a tag that never began")
+    }
+
+    text.add(plain)
     if @enclosed("<![CDATA[", "]]>") is some(section) {
       text.add(section)
     } else if not @skip_comment_or_instruction() {

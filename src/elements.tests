@@ -44,6 +44,7 @@ test "a damaged document is refused, with the place and the reason" {
   expect refusal("<a x=1/>") == "1:6 expected a value in quotes"
   expect refusal("<a x='1' x='2'/>") == "1:1 <a> has x twice"
   expect refusal("<a x='1><b y='/>") == "1:6 a value in quotes can't contain <"
+  expect refusal("<a><b/>\nb/></a>") == "2:3 this > ends a tag that never began"
   expect refusal("<t>1<b/></t>") == "1:5 expected text, but found <b>"
   expect refusal("<!DOCTYPE a [<!ENTITY b 'c'>]><a/>")
     == "1:13 declarations in a DOCTYPE aren't supported"

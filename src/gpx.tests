@@ -122,3 +122,16 @@ test "a long name in another encoding isn't taken for a wiped block" {
   name = List.filled_by(64, at => u8(0xc0 + at))
   expect read(concat(["<gpx><name>", name, "</name></gpx>"])) == Track {}
 }
+
+test "a point that has lost the start of its tag is refused, and not passed over as text" {
+  point_tag = "<trkpt lat='1' lon='2'/>"
+  for lost in 1..point_tag.size {
+    expect refusal(in_segment("{point_tag}\n{point_tag[lost..]}\n{point_tag}"))
+      == "this > ends a tag that never began"
+  }
+}
+
+test "a > is allowed in a name, and a line end may be written as a reference" {
+  points = "&#13;\n<trkpt lat='1' lon='2'><name>A > B</name></trkpt>&#13;\n"
+  expect read(in_segment(points)).points == [point(1.0, 2.0, none)]
+}
