@@ -45,6 +45,15 @@ test "GPX's elements may have a prefix" {
     == [point(1.0, 2.0, 3000)]
 }
 
+test "a second prefix for GPX's namespace is GPX too, and any other is an extension" {
+  root = each("gpx", "g:gpx")
+  first = "<trkpt lat='1' lon='2'><g:ele>3</g:ele></trkpt>"
+  second = "<g:trkpt lat='4' lon='5'><x:ele>9</x:ele></g:trkpt>"
+  track = "<trk><g:trkseg>{first}<x:trkpt lat='9' lon='9'/>{second}</g:trkseg></trk>"
+  expect read("<{root} xmlns='urn:gpx' xmlns:g='urn:gpx' xmlns:x='urn:x'>{track}</{root}>").points
+    == [point(1.0, 2.0, 3000), point(4.0, 5.0, none)]
+}
+
 test "an empty elevation is a missing one" {
   element = each("", "<ele/>", "<ele> </ele>")
   expect read(in_segment("<trkpt lat='90' lon='-180'>{element}</trkpt>")).points
