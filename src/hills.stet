@@ -138,6 +138,8 @@ pub fn without_jitter(recorded: [Elevation], min_hill: Height) -> List<Elevation
     invariant levels.size <= at
     invariant every i in 0..levels.size { are_close(levels[i], recorded[i], min_hill) }
     invariant every i in levels.size..at { -min_hill < direction.progress(level, recorded[i]) < 0 }
+
+    // The current slope runs one way between two recorded heights, and is real or soon will be.
     invariant never_reverses(levels, direction, foot, levels.size - 1)
     invariant levels[foot] == recorded[foot]
     invariant level == levels[levels.size - 1] and level == recorded[levels.size - 1]
@@ -147,15 +149,16 @@ pub fn without_jitter(recorded: [Elevation], min_hill: Height) -> List<Elevation
       gain(direction, recorded[foot], level) >= min_hill
     }
 
-    invariant are_real_steps(recorded, min_hill, levels, foot)
     invariant every i in foot..levels.size {
       gain(direction, recorded[foot], recorded[i]) >= 0
         and gain(direction, recorded[i], levels[i]) >= 0
         and gain(direction, recorded[i], level) >= 0
     }
 
+    // The claims hold for the slopes that are finished.
+    invariant are_real_steps(recorded, min_hill, levels, foot)
+      and keeps_feet(recorded, min_hill, levels, foot)
     invariant keeps_tops(recorded, min_hill, levels, at)
-    invariant keeps_feet(recorded, min_hill, levels, foot)
 
     progress = direction.progress(level, recorded[at])
 
@@ -177,9 +180,6 @@ pub fn without_jitter(recorded: [Elevation], min_hill: Height) -> List<Elevation
       invariant never_reverses(levels, direction, foot, next - 1) and level == levels[next - 1]
       invariant gain(direction, level, recorded[at]) >= 0
       invariant if next > at { level == recorded[at] }
-      invariant every i in foot..next {
-        gain(direction, recorded[i], levels[i]) >= 0 and gain(direction, recorded[i], level) >= 0
-      }
 
       if direction.progress(level, recorded[next]) > 0 { level = recorded[next] }
       levels.push(level)
@@ -190,10 +190,7 @@ pub fn without_jitter(recorded: [Elevation], min_hill: Height) -> List<Elevation
   }
 
   proof slope_is_done(recorded, min_hill, levels, direction, foot)
-  spec before = levels
   levels.grow_to(recorded.size, level)
-  proof steps_stay_real(recorded, min_hill, before, levels, before.size - 1)
-  proof feet_stay_kept(recorded, min_hill, before, levels, foot)
   proof feet_are_done(recorded, min_hill, levels, direction, foot, levels.size)
   levels
 }

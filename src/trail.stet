@@ -118,7 +118,6 @@ spec fn is_on_slope(from: Station, to: Station, distance: Int, elevation: Int) -
   -run < (elevation - from.elevation) * run - on_line < run
 }
 
-// The rules for the elevations that have been worked out so far.
 spec fn keeps_recorded(points: [TrackPoint], filled: [Elevation]) -> Bool {
   filled.size <= points.size and every at, elevation in filled {
     points[at].elevation is none or points[at].elevation == elevation
@@ -176,8 +175,10 @@ fn filled_elevations(points: [TrackPoint], distances: [Distance]) -> List<Elevat
         and distances[elevations.size - 1] == known.distance
     }
 
-    invariant keeps_recorded(points, elevations) and has_level_ends(points, elevations)
-    invariant has_even_gaps(points, distances, elevations)
+    // The claims hold as far as the last known elevation.
+    invariant keeps_recorded(points, elevations)
+      and has_level_ends(points, elevations)
+      and has_even_gaps(points, distances, elevations)
 
     elevation = point.elevation else continue
     known = Station { distance: distances[at], elevation }

@@ -74,13 +74,6 @@ proof fn feet_are_done(
   }
 
   claim keeps_feet(recorded, min_hill, levels, end)
-
-  prove every at in foot..end {
-    counts_from(recorded, levels, :up, at) and counts_from(recorded, levels, :down, at)
-  } by {
-    prove never_reverses(levels, direction, foot, at)
-    prove never_reverses(levels, :up, at, at) and never_reverses(levels, :down, at, at)
-  }
 }
 
 proof fn feet_stay_kept(
@@ -127,9 +120,7 @@ proof fn kept_hills_are_charged(
   } else if between.find_where(height => gain(direction, height, recorded[to]) < 0)
       is some(higher) {
     kept_hills_are_charged(recorded, min_hill, levels, direction, from, from + higher)
-    gain_is_in_total(levels, direction, from + higher, to)
   } else {
-    prove is_hill(recorded, min_hill, direction, from, to)
     prove every foot in 0..=from {
       total_gain(levels, direction, to) >= gain(direction, levels[foot], levels[to])
     } by {
