@@ -36,17 +36,49 @@ A missing elevation is filled in on an even slope between its neighbors, or from
 either end of the track, and you get a warning. A track with no elevations at all is refused.
 
 ## What's proved, and what's tested
-These are proved for the trail's profile, which is its distances and its filtered elevations:
-- At the pace given, the chosen point gets you back with the whole margin, even if you wait there
-  until the time to turn back. Each leg home is timed in the direction that you walk it.
+The proofs run from the track's points to the chosen turnaround. They're about runs that finish, and
+don't rule out a crash.
+
+**The profile,** which is the trail's distances and its filtered elevations:
+- It has a station for each track point. The distances are the running total of the legs, rounded up
+  to a millimeter. They start at 0 and never fall.
+- Its elevations are the filter's levels of the recorded ones, at your `--min-hill`, with the missing
+  ones filled in as described above.
+- Making it fails exactly when the track has no length or no elevations.
+
+The length of one leg on the globe is only tested. That it isn't negative is checked at run time for
+every leg, and that's why distances never fall.
+
+**The filter:**
+- Jitter adds nothing. Each step up or down that's left is part of a slope that runs one way, between
+  two recorded heights that are at least `--min-hill` apart. So on ground that only rises, readings
+  that are off by less than half of that never invent a descent.
+- A real hill ends at exactly its recorded height, and is counted from its foot, or from further
+  back if it's part of a longer slope. The same holds downhill.
+- Wherever you turn around, the climb so far is at least as much as any real rise behind you, and
+  the descent as much as any real fall.
+- It moves no elevation by as much as `--min-hill`, and a track whose elevations all differ by less
+  than that comes out level.
+
+**The turnaround,** on that profile and at the pace given:
+- The chosen point gets you back with the whole margin, even if you wait there until the time to turn
+  back. That time is the last minute that does.
+- On the way home, what you went down is timed as a climb, and what you climbed as a descent.
 - No later track point is safe, and none is chosen only if no point beyond the trailhead is safe.
 - The time to reach it is rounded down, and the time back is rounded up, by less than a minute.
 
-These are proved of the filter:
-- It moves no elevation by as much as `--min-hill`.
-- A track whose elevations all differ by less than that comes out level.
+**The command** hands each step the result of the one before, along with your options as they were
+read. If it exits with 0, it has printed the report on the chosen point. If it exits with 1, no point
+was safe, and it has printed the report of that.
 
-The rest is only tested. That includes reading the options and the GPX file, measuring distances,
-filling in elevations and printing the answer. It also includes that every real hill counts in full
-and that jitter on a hilly track adds nothing, which are compared with a slow model. The whole
-command is compared with a model too, and is run on a track of a million points.
+**Only tested:**
+- Reading the options and the GPX file, and so leaving out waypoints and extensions, and refusing
+  damage. Files are cut short and wiped at every position. Damage that leaves good XML, such as a
+  changed digit or a misspelled name in an empty tag, isn't noticed.
+- That the units agree with the options' minutes, kilometers and meters.
+- The words and numbers in the reports and warnings. Adding up the climb and descent is proved, but
+  not that it's done as far as the right point.
+- That a good file gets an answer at all.
+
+For those, all that the command prints is compared with a slow model, on drawn tracks that wander,
+stand still, jitter and lack elevations. It's also run on a track of a million points.
