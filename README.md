@@ -53,8 +53,9 @@ every leg, and that's why distances never fall.
 - Jitter adds nothing. Each step up or down that's left is part of a slope that runs one way, between
   two recorded heights that are at least `--min-hill` apart. So on ground that only rises, readings
   that are off by less than half of that never invent a descent.
-- A real hill ends at exactly its recorded height, and is counted from its foot, or from further
-  back if it's part of a longer slope. The same holds downhill.
+- A real hill is a rise of at least `--min-hill` from its lowest point to its highest. Its top keeps
+  exactly the recorded height, and it's counted from its foot, or from further back if it's part of
+  a longer slope. The same holds downhill.
 - Wherever you turn around, the climb so far is at least as much as any real rise behind you, and
   the descent as much as any real fall.
 - It moves no elevation by as much as `--min-hill`, and a track whose elevations all differ by less
@@ -73,8 +74,8 @@ was safe, and it has printed the report of that.
 
 **Only tested:**
 - Reading the options and the GPX file, and so leaving out waypoints and extensions, and refusing
-  damage. Files are cut short and wiped at every position. Damage that leaves good XML, such as a
-  changed digit or a misspelled name in an empty tag, isn't noticed.
+  damage. Sample files are cut short and wiped at every position. Damage that leaves good XML, such
+  as a changed digit or a misspelled name in an empty tag, isn't noticed.
 - That the units agree with the options' minutes, kilometers and meters.
 - The words and numbers in the reports and warnings. Adding up the climb and descent is proved, but
   not that it's done as far as the right point.
