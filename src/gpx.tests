@@ -54,6 +54,21 @@ test "a second prefix for GPX's namespace is GPX too, and any other is an extens
     == [point(1.0, 2.0, 3000), point(4.0, 5.0, none)]
 }
 
+const gpx_1_1 = "http://www.topografix.com/GPX/1/1"
+
+fn in_gpx_1_1(tracks: Str) -> Text { "<gpx xmlns='{gpx_1_1}'>{tracks}</gpx>" }
+
+test "a point may declare its own prefix for GPX" {
+  second = "<g:trkpt xmlns:g='{gpx_1_1}' lat='4' lon='5'><g:ele>6</g:ele></g:trkpt>"
+  expect read(in_gpx_1_1("<trk><trkseg><trkpt lat='1' lon='2'/>{second}</trkseg></trk>")).points
+    == [point(1.0, 2.0, none), point(4.0, 5.0, 6000)]
+}
+
+test "an extension that declares its own namespace needs no prefix" {
+  points = "<trkpt lat='1' lon='2'><ele xmlns='urn:x'>9</ele></trkpt>"
+  expect read(in_gpx_1_1("<trk><trkseg>{points}</trkseg></trk>")).points == [point(1.0, 2.0, none)]
+}
+
 test "an empty elevation is a missing one" {
   element = each("", "<ele/>", "<ele> </ele>")
   expect read(in_segment("<trkpt lat='90' lon='-180'>{element}</trkpt>")).points
