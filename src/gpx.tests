@@ -1,3 +1,5 @@
+import random
+
 fn point(latitude: Latitude, longitude: Longitude, elevation: Elevation?) -> TrackPoint {
   TrackPoint { position: Position { latitude, longitude }, elevation }
 }
@@ -67,6 +69,88 @@ test "a point may declare its own prefix for GPX" {
 test "an extension that declares its own namespace needs no prefix" {
   points = "<trkpt lat='1' lon='2'><ele xmlns='urn:x'>9</ele></trkpt>"
   expect read(in_gpx_1_1("<trk><trkseg>{points}</trkseg></trk>")).points == [point(1.0, 2.0, none)]
+}
+
+// The namespace that each prefix stands for. The default one has the prefix "".
+type Scope = Map<Text, Text>
+
+const prefixes_to_draw = ["", "a", "b"]
+
+// Files that were put together from others mix GPX's versions, misspell them or leave them out.
+const gpx_namespaces = [
+  gpx_1_1,
+  "http://www.topografix.com/GPX/1/0",
+  "https://www.topografix.com/GPX/1/1/",
+  "",
+]
+
+const other_namespaces = ["urn:x", "http://www.topografix.com/GPX/gpx_style/0/2"]
+
+// Writes an element of one of these namespaces, in any of the ways that XML has to say so.
+fn drawn_element(
+  edit rng: random.Rng,
+  outer: Scope,
+  namespaces: [Str],
+  name: Str,
+  attributes: Str,
+  contents: fn(edit random.Rng, Scope) -> Text,
+) -> Text {
+  var declared = Scope()
+  for _ in 0..rng.below(3) {
+    declared[prefixes_to_draw[rng.below(3)]] = [gpx_1_1, "urn:x"][rng.below(2)]
+  }
+
+  namespace = namespaces[rng.below(namespaces.size)]
+  prefix = if namespace.is_empty() { "" } else { prefixes_to_draw[rng.below(3)] }
+  if (declared.get(prefix) else outer.get(prefix) else "") != namespace {
+    declared[prefix] = namespace
+  }
+
+  tag: Text = if prefix.is_empty() { name } else { "{prefix}:{name}" }
+  var scope = copy outer, start = "{tag} {attributes}"
+  for key, value in declared {
+    scope[key] = value
+    start.add(if key.is_empty() { " xmlns='{value}'" } else { " xmlns:{key}='{value}'" })
+  }
+
+  inside = contents(edit rng, scope)
+  if inside.is_empty() { "<{start}/>" } else { "<{start}>{inside}</{tag}>" }
+}
+
+// Writes one of GPX's elements, and before it an extension that's named just like it.
+fn drawn_pair(
+  edit rng: random.Rng,
+  outer: Scope,
+  name: Str,
+  attributes: Str,
+  contents: fn(edit random.Rng, Scope) -> Text,
+) -> Text {
+  decoy = ["", "9"][rng.below(2)]
+  drawn_element(edit rng, outer, other_namespaces, name, "lat='9' lon='9'", (edit _, _) => decoy)
+    + drawn_element(edit rng, outer, gpx_namespaces, name, attributes, contents)
+}
+
+fn drawn_points(edit rng: random.Rng, scope: Scope) -> Text {
+  var points = ""
+  for at in 1..=3 {
+    points += drawn_pair(edit rng, scope, "trkpt", "lat='{at}' lon='0'", (edit inner, in_point) => {
+      drawn_pair(edit inner, in_point, "ele", "", (edit _, _) => "{at}")
+    })
+  }
+
+  points
+}
+
+test "the track is the same wherever and however its namespaces are declared" (seed: u64) {
+  var rng = random.new(seed)
+  document = drawn_element(edit rng, Scope(), gpx_namespaces, "gpx", "", (edit a, in_root) => {
+    drawn_pair(edit a, in_root, "trk", "", (edit b, in_track) => {
+      drawn_pair(edit b, in_track, "trkseg", "", drawn_points)
+    })
+  })
+
+  points: List<TrackPoint> = [point(1.0, 0.0, 1000), point(2.0, 0.0, 2000), point(3.0, 0.0, 3000)]
+  expect read(document) == Track { points, segments: 1 }
 }
 
 test "an empty elevation is a missing one" {
