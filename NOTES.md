@@ -36,5 +36,5 @@
   track point's number is written with a reference such as `&#46;`.
 - A file with eight bytes in a row that are all 0, or all 0xFF, has been partly wiped, and is
   refused. So is one with a stray `>` between its tracks, segments or points, or inside a point.
-- An element is GPX's own if it has the prefix of `<gpx>`, or another that `<gpx>` declares for the
-  same namespace. Any other is an extension. Declarations further in aren't looked at.
+- An element is GPX's own if it's in the namespace of `<gpx>`, in that of GPX 1.0 or 1.1, or in none,
+  wherever that's declared. One in any other namespace is an extension.

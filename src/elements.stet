@@ -8,15 +8,29 @@ const spaces = ascii_set(" \t\r\n")
 const name_enders = ascii_set(" \t\r\n<>/=\"'")
 
 pub data Element {
-  name: Text,  // With its prefix, if it has one.
+  name: Text,        // With its prefix, if it has one.
+  namespace: Text?,  // Empty if it isn't in one, and none if its prefix was never declared.
   attributes: Map<Text, Text>,
   offset: Size,
 }
 
+pub fn Element.prefix(self) -> Str { split_name(@name).0 }
+pub fn Element.local_name(self) -> Str { split_name(@name).1 }
+
+// Returns the prefix, which may be empty, and the rest.
+fn split_name(name: Str) -> (Str, Str) {
+  (prefix, some(rest)) = name.cut(':') else return ("", name)
+  (prefix, rest)
+}
+
+// `hidden` has each prefix that the element declares, with what it stood for outside the element.
+data OpenElement { name: Text, hidden: List<(Text, Text?)> }
+
 // The reader is always inside the elements that it has returned and hasn't yet come to the end of.
 pub type Reader {
   scanner: scan.Scanner,
-  open: List<Text> = [],
+  open: List<OpenElement> = [],
+  namespaces: Map<Text, Text> = Map.of_pairs([("", "")]),  // By prefix.
   is_self_closed: Bool = false,  // The innermost open element was written as <name/>.
 }
 
@@ -121,7 +135,7 @@ fn Reader.text_before_tag(edit self, is_between_children: Bool = false) -> Text 
 
 // Returns the element that starts here, or none if the current one ends here.
 fn Reader.next_tag(edit self) -> Element? {
-  current = @open.last() else panic("tags are only read inside the root")
+  current = @open.last()?.name else panic("tags are only read inside the root")
   if not @is_self_closed {
     start = @scanner.offset()
     if @scanner.is_at_end() { fail @scanner.error("the file ends before </{current}>") }
@@ -131,8 +145,7 @@ fn Reader.next_tag(edit self) -> Element? {
     }
   }
 
-  @is_self_closed = false
-  _ = @open.pop()
+  @leave()
   none
 }
 
@@ -150,8 +163,33 @@ fn Reader.start_tag(edit self) -> Element {
     attributes[key] = @quoted()
   }
 
-  @open.push(name)
-  Element { name, attributes, offset }
+  @enter(name, attributes)
+  namespace = @namespaces.get(split_name(name).0)
+  Element { name, namespace, attributes, offset }
+}
+
+// A namespace declaration holds for its own element and all that's inside it.
+fn Reader.enter(edit self, name: Str, attributes: Map<Text, Text>) {
+  var hidden = List<(Text, Text?)>()
+  for key, namespace in attributes {
+    prefix = if key == "xmlns" { "" } else { key.strip_prefix("xmlns:") else continue }
+    hidden.push((prefix, @namespaces.swap_remove(prefix)))
+    @namespaces[prefix] = namespace
+  }
+
+  @open.push(OpenElement { name, hidden })
+}
+
+fn Reader.leave(edit self) {
+  element = @open.pop() else panic("only an open element is left")
+  for (prefix, outer) in reverse element.hidden {
+    match outer {
+      some(namespace) => @namespaces[prefix] = namespace
+      none => _ = @namespaces.swap_remove(prefix)
+    }
+  }
+
+  @is_self_closed = false
 }
 
 fn Reader.name(edit self) -> Text {

@@ -20,17 +20,14 @@ pub fn read(file: [u8]) -> Track {
   var reader = Reader(document)
   root = reader.root()
 
-  if root.name != "gpx" and not root.name.ends_with(":gpx") {
-    fail reader.error(root, "this isn't a GPX file")
-  }
+  if root.local_name() != "gpx" { fail reader.error(root, "this isn't a GPX file") }
 
-  prefixes = gpx_prefixes(root)
   var track = Track {}
-  each_child(edit reader, prefixes, "trk", (edit in_track, _) => {
-    each_child(edit in_track, prefixes, "trkseg", (edit in_segment, _) => {
+  each_child(edit reader, root, "trk", (edit in_track, _) => {
+    each_child(edit in_track, root, "trkseg", (edit in_segment, _) => {
       size_before = track.points.size
-      each_child(edit in_segment, prefixes, "trkpt", (edit in_point, point) => {
-        track.points.push(read_point(edit in_point, prefixes, point))
+      each_child(edit in_segment, root, "trkpt", (edit in_point, point) => {
+        track.points.push(read_point(edit in_point, root, point))
       })
 
       if track.points.size > size_before { track.segments += 1 }
@@ -55,40 +52,25 @@ fn decoded(file: [u8]) -> Text {
   }))
 }
 
-// GPX's own elements have the root's prefix, which is usually empty, or any other that the root
-// declares for the same namespace.
-fn gpx_prefixes(root: Element) -> List<Text> {
-  (own, _) = split_name(root.name)
-  var prefixes: List<Text> = [own]
-  namespace = root.attributes.get(if own.is_empty() { "xmlns" } else { "xmlns:{own}" })
-  for key, value in root.attributes {
-    (word, prefix) = key.cut(':')
-    if word == "xmlns" and namespace == value { prefixes.push_unique(prefix else "") }
-  }
-
-  prefixes
-}
-
-// Returns the prefix, which may be empty, and the rest.
-fn split_name(name: Str) -> (Str, Str) {
-  (prefix, some(rest)) = name.cut(':') else return ("", name)
-  (prefix, rest)
+// GPX's own elements are in the root's namespace, in that of either version of GPX, or in none.
+fn is_gpx(element: Element, root: Element) -> Bool {
+  namespace = element.namespace else return element.prefix() == root.prefix()
+  namespace == root.namespace or namespace.is_empty() or namespace.contains("topografix.com/GPX/1/")
 }
 
 // Visits the current element's children that have this name, and skips the rest with all they hold.
 fn each_child<E>(
   edit reader: Reader,
-  prefixes: [Text],
+  root: Element,
   name: Str,
   visit: fn(edit Reader, Element) fails E,
 ) {
   while reader.next_child() is some(child) {
-    (prefix, local_name) = split_name(child.name)
-    if not prefixes.has(prefix) {
+    if not is_gpx(child, root) {
       reader.skip()
-    } else if local_name == name {
+    } else if child.local_name() == name {
       visit(edit reader, child)
-    } else if local_name is "trk" | "trkseg" | "trkpt" {
+    } else if child.local_name() is "trk" | "trkseg" | "trkpt" {
       // Skipping it would leave out part of the trail.
       fail reader.error(child, "<{child.name}> doesn't belong here")
     } else {
@@ -97,14 +79,14 @@ fn each_child<E>(
   }
 }
 
-fn read_point(edit reader: Reader, prefixes: [Text], point: Element) -> TrackPoint {
+fn read_point(edit reader: Reader, root: Element, point: Element) -> TrackPoint {
   latitude =
     latitude_of(point) else fail reader.error(point, "a track point needs a lat from -90 to 90")
   longitude =
     longitude_of(point) else fail reader.error(point, "a track point needs a lon from -180 to 180")
 
   var elevation: Elevation? = none
-  each_child(edit reader, prefixes, "ele", (edit in_element, element) => {
+  each_child(edit reader, root, "ele", (edit in_element, element) => {
     if elevation is not none {
       fail in_element.error(element, "this point has two elevations")
     }
