@@ -188,6 +188,22 @@ test "a file that isn't laid out as GPX is refused" {
     == "this point has two elevations"
 }
 
+test "a point that's misnamed or wrapped in something unknown is refused, and not skipped" {
+  hidden = each(
+    "<trkPt lat='4' lon='5'><ele>6</ele></trkPt>",
+    "<rtept lat='4' lon='5'/>",
+    "<undeclared:trkpt lat='4' lon='5'/>",
+    "<part><trkpt lat='4' lon='5'/></part>",
+  )
+  expect refusal(in_segment("<trkpt lat='1' lon='2'/>{hidden}")).ends_with("doesn't belong here")
+}
+
+test "one file's track pasted whole inside another file is refused" {
+  inner = in_segment("<trkpt lat='1' lon='2'/>")
+  expect refusal("<gpx>{inner}<trk><trkseg><trkpt lat='4' lon='5'/></trkseg></trk></gpx>")
+    == "<trk> doesn't belong here"
+}
+
 test "a file that's cut short anywhere is refused" {
   for size in 0..from_a_device.size { expect read(from_a_device.bytes[..size]) fails _ }
 }
