@@ -204,6 +204,60 @@ test "one file's track pasted whole inside another file is refused" {
     == "<trk> doesn't belong here"
 }
 
+// A file may be refused, but if it's read, none of its points may be left out.
+fn expect_all_or_refused(file: [u8], points: Int) {
+  track = read(file) catch _ { return }
+  expect track.points.size == points
+}
+
+const point_forms = ["<trkpt lat='1' lon='2'/>", "<trkpt lat='1' lon='2'><ele>3</ele></trkpt>"]
+
+// Any of GPX's names, or a wrong one. Waypoints and extensions are rightly left out, so aren't
+// here.
+const names_to_draw = [
+  "gpx", "metadata", "rte", "rtept", "trk", "trkseg", "trkpt", "ele", "name", "TRK", "part",
+  "u:trkpt",
+]
+
+// Writes a track's elements from this depth down, and now and then renames or wraps one.
+fn mangled(edit rng: random.Rng, depth: Int) -> Text {
+  // Each segment keeps one point as it is, since a track with every name changed is no track.
+  var name = ["trk", "trkseg", "trkpt"][depth], contents = ""
+  if depth == 1 { contents += point_forms[0] }
+  if depth < 2 {
+    for _ in 0..2 { contents += mangled(edit rng, depth + 1) }
+  }
+
+  if rng.below(16) == 0 { name = names_to_draw[rng.below(names_to_draw.size)] }
+  position = if depth == 2 { " lat='1' lon='2'" } else { "" }
+  var text = "<{name}{position}>{contents}</{name}>"
+  if rng.below(12) == 0 {
+    for wrapper in rng.sample(names_to_draw, 1 + rng.below(3)) {
+      text = "<{wrapper}>{text}</{wrapper}>"
+    }
+  }
+
+  text
+}
+
+test "no renaming or wrapping of a track's elements loses a point" (seed: u64) {
+  var rng = random.new(seed)
+  for _ in 0..20 {
+    expect_all_or_refused("<gpx>{mangled(edit rng, 0)}{mangled(edit rng, 0)}</gpx>", 12)
+  }
+}
+
+test "no change to one byte loses a point" {
+  text = in_segment(point_forms.join("").repeat(2))
+  for at in 0..text.size {
+    var file = copy text.bytes
+    for byte in 0..256 {
+      file[at] = u8(byte)
+      expect_all_or_refused(file, 4)
+    }
+  }
+}
+
 test "a file that's cut short anywhere is refused" {
   for size in 0..from_a_device.size { expect read(from_a_device.bytes[..size]) fails _ }
 }
