@@ -36,5 +36,7 @@
   track point's number is written with a reference such as `&#46;`.
 - A file with eight bytes in a row that are all 0, or all 0xFF, has been partly wiped, and is
   refused. So is one with a stray `>` between its tracks, segments or points, or inside a point.
+- A file is refused if a track, segment or point is out of its place, however deep, or if anything
+  else inside a track has a `lat`, apart from a waypoint. Extensions aren't searched for those.
 - An element is GPX's own if it's in the namespace of `<gpx>`, in that of GPX 1.0 or 1.1, or in none,
   wherever that's declared. One in any other namespace is an extension.

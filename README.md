@@ -75,7 +75,7 @@ was safe, and it has printed the report of that.
 **Only tested:**
 - Reading the options and the GPX file, and so leaving out waypoints and extensions, and refusing
   damage. Sample files are cut short and wiped at every position. Damage that leaves good XML, such
-  as a changed digit or a misspelled name in an empty tag, isn't noticed.
+  as a changed digit, isn't noticed.
 - That the units agree with the options' minutes, kilometers and meters.
 - The words and numbers in the reports and warnings. Adding up the climb and descent is proved, but
   not that it's done as far as the right point.

@@ -12,6 +12,7 @@ pub data Element {
   namespace: Text?,  // Empty if it isn't in one, and none if its prefix was never declared.
   attributes: Map<Text, Text>,
   offset: Size,
+  depth: Size,  // How many elements are around it.
 }
 
 pub fn Element.prefix(self) -> Str { split_name(@name).0 }
@@ -64,15 +65,20 @@ pub fn Reader.next_child(edit self) -> Element? {
   @next_tag()
 }
 
-// Leaves the current element, whatever it holds.
-pub fn Reader.skip(edit self) {
-  require not @open.is_empty()
-
-  depth = @open.size
-  while @open.size >= depth {
+// Enters the next element at any depth inside an open one. If there are no more, it leaves that
+// one.
+pub fn Reader.next_inside(edit self, outer: Element) -> Element? {
+  while @open.size > outer.depth {
     _ = @text_before_tag()
-    _ = @next_tag()
+    if @next_tag() is some(inner) { return inner }
   }
+
+  none
+}
+
+// Leaves an open element, whatever it holds.
+pub fn Reader.skip(edit self, element: Element) {
+  while @next_inside(element) is not none {}
 }
 
 // Returns the text of the current element, which can't have children, and leaves it.
@@ -163,9 +169,10 @@ fn Reader.start_tag(edit self) -> Element {
     attributes[key] = @quoted()
   }
 
+  depth = @open.size
   @enter(name, attributes)
   namespace = @namespaces.get(split_name(name).0)
-  Element { name, namespace, attributes, offset }
+  Element { name, namespace, attributes, offset, depth }
 }
 
 // A namespace declaration holds for its own element and all that's inside it.

@@ -10,7 +10,7 @@ fn outline(document: Str) -> Text {
 fn outline_of(edit reader: Reader, element: Element) -> Text {
   if element.name == "t" { return "'{reader.text()}'" }
   if element.name == "skipped" {
-    reader.skip()
+    reader.skip(element)
     return "-"
   }
 

@@ -58,7 +58,13 @@ fn is_gpx(element: Element, root: Element) -> Bool {
   namespace == root.namespace or namespace.is_empty() or namespace.contains("topografix.com/GPX/1/")
 }
 
-// Visits the current element's children that have this name, and skips the rest with all they hold.
+// An element whose prefix was never declared may be neither GPX's own nor an extension.
+fn is_extension(element: Element, root: Element) -> Bool {
+  element.local_name() == "extensions"
+    or (element.namespace is not none and not is_gpx(element, root))
+}
+
+// Visits the current element's children that have this name, and passes over the rest.
 fn each_child<E>(
   edit reader: Reader,
   root: Element,
@@ -66,16 +72,27 @@ fn each_child<E>(
   visit: fn(edit Reader, Element) fails E,
 ) {
   while reader.next_child() is some(child) {
-    if not is_gpx(child, root) {
-      reader.skip()
-    } else if child.local_name() == name {
+    if child.local_name() == name and is_gpx(child, root) {
       visit(edit reader, child)
-    } else if child.local_name() is "trk" | "trkseg" | "trkpt" {
-      // Skipping it would leave out part of the trail.
-      fail reader.error(child, "<{child.name}> doesn't belong here")
     } else {
-      reader.skip()
+      pass_over(edit reader, root, child, is_in_track: name != "trk")
     }
+  }
+}
+
+// Skips an element with all it holds, but fails if that could leave out part of the trail.
+fn pass_over(edit reader: Reader, root: Element, outer: Element, is_in_track: Bool) {
+  var next: Element? = outer
+  while next is some(element) {
+    name = element.local_name()
+    if is_extension(element, root) {
+      reader.skip(element)
+    } else if name is "trk" | "trkseg" | "trkpt"
+        or (is_in_track and name != "wpt" and element.attributes.has("lat")) {
+      fail reader.error(element, "<{element.name}> doesn't belong here")
+    }
+
+    next = reader.next_inside(outer)
   }
 }
 

@@ -198,6 +198,19 @@ test "a point that's misnamed or wrapped in something unknown is refused, and no
   expect refusal(in_segment("<trkpt lat='1' lon='2'/>{hidden}")).ends_with("doesn't belong here")
 }
 
+test "what isn't part of the trail is still skipped, wherever it is" {
+  other = each(
+    "<name>A <b>steep</b> start</name>",
+    "<wpt lat='9' lon='9'><ele>9</ele></wpt>",
+    "<undeclared:hr>120</undeclared:hr><undeclared:ele>9</undeclared:ele>",
+    "<link><extensions><trkpt lat='9' lon='9'/></extensions></link>",
+    "<part><x:photo xmlns:x='urn:x' lat='9' lon='9'><trkpt/></x:photo></part>",
+  )
+  segment = "<trkseg>{other}<trkpt lat='1' lon='2'>{other}</trkpt></trkseg>"
+  expect read("<gpx><poi lat='9' lon='9'/>{other}<trk>{other}{segment}</trk></gpx>").points
+    == [point(1.0, 2.0, none)]
+}
+
 test "one file's track pasted whole inside another file is refused" {
   inner = in_segment("<trkpt lat='1' lon='2'/>")
   expect refusal("<gpx>{inner}<trk><trkseg><trkpt lat='4' lon='5'/></trkseg></trk></gpx>")
