@@ -298,6 +298,19 @@ test "a file with a wiped block anywhere is refused" {
   }
 }
 
+test "points that were overwritten with a disk's filler are refused" {
+  point_tag = "<trkpt lat='1' lon='2'/>"
+  filler = List.filled(point_tag.size, u8(0xe5))
+  expect read(concat(["<gpx><trk><trkseg>", filler, point_tag, "</trkseg></trk></gpx>"])) fails _
+}
+
+test "binary data that runs from one point's time to another's is refused" {
+  var file = copy logged_points(3).bytes
+  start = file.find_bytes("T09") else panic("the points have times")
+  for at in start..start + 77 { file[at] = u8([0x1f, 0x8b, 0x08, 0x00][at % 4]) }
+  expect read(file) fails _
+}
+
 test "a wiped block is reported where it begins" {
   file = concat(["<gpx>\n<name>é", List.filled(8, u8(0xff)), "</name></gpx>"])
   expect read(file) fails scan.ParseError { line: 2, column: 8, .. }
