@@ -35,7 +35,9 @@
 - A file may be UTF-8, Latin-1 or UTF-16. It's refused if its DOCTYPE has declarations, or if a
   track point's number is written with a reference such as `&#46;`.
 - A file with eight bytes in a row that are all 0, or all 0xFF, has been partly wiped, and is
-  refused. So is one with a stray `>` between its tracks, segments or points, or inside a point.
+  refused. So is one with a control character anywhere, other than a tab or a line's end.
+- Between tracks, segments or points, or the parts of a point, a file may have blank space and up to
+  seven bytes of other text, such as a comma. With more, or with a stray `>`, it's refused.
 - A file is refused if a track, segment or point is out of its place, however deep, or if anything
   else inside a track has a `lat`, apart from a waypoint. Extensions aren't searched for those.
 - An element is GPX's own if it's in the namespace of `<gpx>`, in that of GPX 1.0 or 1.1, or in none,

@@ -6,6 +6,25 @@ import scan { ParseError }
 
 const spaces = ascii_set(" \t\r\n")
 const name_enders = ascii_set(" \t\r\n<>/=\"'")
+const forbidden = ascii_set_where(byte => byte < ' ' and byte is not '\t' | '\r' | '\n')
+
+// Spaces, with the no-break one and the references that some programs write for a line's end.
+const blanks = [
+  " ",
+  "\t",
+  "\r",
+  "\n",
+  "\u{a0}",
+  "&#13;",
+  "&#10;",
+  "&#xD;",
+  "&#xA;",
+  "&#xd;",
+  "&#xa;",
+]
+
+// Scripts leave a comma or the like between elements. Any point is longer than this.
+const most_stray_bytes = 7
 
 pub data Element {
   name: Text,        // With its prefix, if it has one.
@@ -43,6 +62,11 @@ pub fn Reader.error(self, element: Element, message: Str) -> ParseError {
 
 // Enters the document's outermost element.
 pub fn Reader.root(edit self) -> Element {
+  // XML has no control characters, and nearly any block of binary data does.
+  if @scanner.text.bytes.find_in(forbidden) is some(at) {
+    fail @scanner.error_at(at, "there's a control character here, so the file is damaged")
+  }
+
   _ = @scanner.eat("\u{feff}")
   @skip_outside_root()
   if @scanner.eat("<!DOCTYPE") {
@@ -61,8 +85,19 @@ pub fn Reader.root(edit self) -> Element {
 
 // Enters the current element's next child. If there are no more, it leaves the current element.
 pub fn Reader.next_child(edit self) -> Element? {
-  _ = @text_before_tag(is_between_children: true)
+  start = @scanner.offset()
+  if stray_bytes(@text_before_tag(is_between_children: true)) > most_stray_bytes {
+    fail @scanner.error_at(start, "expected a tag, but found text")
+  }
+
   @next_tag()
+}
+
+fn stray_bytes(text: Str) -> Int {
+  if text.is_blank() { return 0 }
+  var rest: Text = text
+  for blank in blanks { rest = rest.replace(blank, "") }
+  rest.size
 }
 
 // Enters the next element at any depth inside an open one. If there are no more, it leaves that

@@ -45,9 +45,17 @@ test "a damaged document is refused, with the place and the reason" {
   expect refusal("<a x='1' x='2'/>") == "1:1 <a> has x twice"
   expect refusal("<a x='1><b y='/>") == "1:6 a value in quotes can't contain <"
   expect refusal("<a><b/>\nb/></a>") == "2:3 this > ends a tag that never began"
+  expect refusal("<a><b/>1234 <!-- -->5678</a>") == "1:8 expected a tag, but found text"
+  expect refusal("<t>\n1\u{1a}</t>")
+    == "2:2 there's a control character here, so the file is damaged"
   expect refusal("<t>1<b/></t>") == "1:5 expected text, but found <b>"
   expect refusal("<!DOCTYPE a [<!ENTITY b 'c'>]><a/>")
     == "1:13 declarations in a DOCTYPE aren't supported"
+}
+
+test "any amount of blank space may come between elements, and so may a little other text" {
+  between = each(" \t\r\n", "&#13;\n", "&#xD;&#xA;", "\u{a0}").repeat(20) + each("", ",", "1234567")
+  expect outline("<a><b/>{between}<c/></a>") == "a(b c)"
 }
 
 test "deep nesting is skipped without recursion" {

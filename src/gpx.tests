@@ -311,7 +311,7 @@ test "binary data that runs from one point's time to another's is refused" {
   expect read(file) fails _
 }
 
-test "no pattern written over whole points loses one" (seed: u64) {
+test "any pattern that's written over whole points is refused" (seed: u64) {
   var rng = random.new(seed)
   form = point_forms[rng.below(2)]
   var file = in_segment(form.repeat(5)).into_bytes()
@@ -321,11 +321,11 @@ test "no pattern written over whole points loses one" (seed: u64) {
   pattern = rng.bytes(1 + rng.below(4))
     .map(byte => if byte.is_space() or byte == 0xa0 { u8('x') } else { byte })
   for at in 0..(1 + rng.below(3)) * form.size { file[start + at] = pattern[at % pattern.size] }
-  expect_all_or_refused(file, 5)
-  expect_all_or_refused(concat([[0xff, 0xfe], file.flat_map(byte => [byte, 0])]), 5)
+  expect read(file) fails _
+  expect read(concat([[0xff, 0xfe], file.flat_map(byte => [byte, 0])])) fails _
 }
 
-test "no block with a byte that text never has loses a point, wherever it lands" (seed: u64) {
+test "a block with a byte that text never has is refused, wherever it lands" (seed: u64) {
   var rng = random.new(seed)
   text = logged_points(8)
   point_size = logged_points(1).size - logged_points(0).size
@@ -334,7 +334,7 @@ test "no block with a byte that text never has loses a point, wherever it lands"
   var block = rng.bytes((1 + rng.below(3)) * point_size).map(byte => byte | 0x40)
   block[rng.below(block.size)] = u8([rng.below(9), 11, 12, 14 + rng.below(18)][rng.below(4)])
   for at in 0..=text.size - block.size {
-    expect_all_or_refused(concat([text.bytes[..at], block, text.bytes[at + block.size..]]), 8)
+    expect read(concat([text.bytes[..at], block, text.bytes[at + block.size..]])) fails _
   }
 }
 
