@@ -83,6 +83,12 @@ fn main() -> u8 {
       }
   }
 
+  claim before report.no_turnaround(hike, profile) {
+    any plan.last_safe_turnaround(asked, stations) returned choice {
+      asked == hike and stations == profile and choice is none
+    }
+  }
+
   claim if result == found {
     any report.turnaround(_, _, _, _) returned answer { io.printed() == answer.bytes }
   }
