@@ -1,13 +1,30 @@
 # Notes
 
 ## Open questions
+- **Is one height enough to tell jitter from a hill?** The spec doesn't say how small a real hill can
+  be. It's 10 m unless the hiker says otherwise, and that can be wrong either way, with no warning.
+  On 8 km of clean 9 m humps, a hiker who's told 30 min before sunset is back 49 min after it. On
+  level ground with a reading every meter, each off by a random 2 m or so, it finds 254 m of climb
+  and turns back at 5.5 km in place of 8.1. The alternative is to look at a hill's length too, or to
+  warn when much was leveled.
+- **Is an elevation of 0 real?** Today it is, though some programs write 0 when they don't know. The
+  example with every elevation 0 sends the hiker to the trail's end, and home 56 min after sunset.
+  The alternative is to warn of such a track, or to refuse it.
+- **Should a suspiciously long leg get a warning?** Points that were cut out of a file can't always
+  be noticed, and the straight line that's left can miss a hill. A gap between segments does get
+  one, but is then walked too, even if that's because the same track is in the file twice.
+- **What if the file already goes out and back?** Today it's all taken as the way out, so the
+  "turnaround" can be on the way home, or at the trailhead itself.
+- **Should distances be measured on the Earth's true shape?** The sphere can be short, by 2 minutes
+  in a 10-hour walk at 60° north, and that comes out of the margin.
+- **Should a placeholder for an elevation count as missing?** Today one `NaN` or -9999 gets the whole
+  file refused.
 - **May the turnaround lie between two track points?** Today it's always one of the file's own
   points, since nothing is known of the ground between them. On a track with few points, that can
   be well short of what the daylight allows.
 - **What if the sun sets after midnight?** The start and the sunset are taken to be on the same day,
   so a sunset that's earlier than the start means that no point is safe. Reading it as tomorrow's
   would send a late starter into the dark. In the far north, give 23:59.
-- **How small can a real hill be?** The spec doesn't say. It's 10 m unless the hiker says otherwise.
 
 ## Rules that must always hold
 1. If I turn around where and when it says, I'm back with my whole margin left before sunset.
@@ -32,8 +49,8 @@
   The three rates can have up to three decimal places.
 - An empty `<ele>` is a missing elevation. One that isn't a number from -1,000 to 10,000 m, such as
   the placeholder -9999, gets the file refused, as does a position that isn't on the globe.
-- A file may be UTF-8, Latin-1 or UTF-16. It's refused if its DOCTYPE has declarations, or if a
-  track point's number is written with a reference such as `&#46;`.
+- A file may be UTF-8, Latin-1, or UTF-16 with a byte-order mark. It's refused if its DOCTYPE has
+  declarations, or if a track point's number is written with a reference such as `&#46;`.
 - A file with eight bytes in a row that are all 0, or all 0xFF, has been partly wiped, and is
   refused. So is one with a control character anywhere, other than a tab or a line's end.
 - Between tracks, segments or points, or the parts of a point, a file may have blank space and up to

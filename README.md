@@ -49,15 +49,16 @@ don't rule out a crash.
 The length of one leg on the globe is only tested. That it isn't negative is checked at run time for
 every leg, and that's why distances never fall.
 
-**The filter:**
+**The filter** tells jitter from hills by `--min-hill` alone. Noise that spans that much is timed as
+hills, and real humps that are lower aren't timed at all.
 - Jitter adds nothing. Each step up or down that's left is part of a slope that runs one way, between
   two recorded heights that are at least `--min-hill` apart. So on ground that only rises, readings
   that are off by less than half of that never invent a descent.
 - A real hill is a rise of at least `--min-hill` from its lowest point to its highest. Its top keeps
   exactly the recorded height, and it's counted from its foot, or from further back if it's part of
   a longer slope. The same holds downhill.
-- Wherever you turn around, the climb so far is at least as much as any real rise behind you, and
-  the descent as much as any real fall.
+- Wherever you turn around, the climb so far is at least as much as any one real rise behind you,
+  and the descent as much as any one real fall.
 - It moves no elevation by as much as `--min-hill`, and a track whose elevations all differ by less
   than that comes out level.
 
@@ -69,13 +70,15 @@ every leg, and that's why distances never fall.
 - The time to reach it is rounded down, and the time back is rounded up, by less than a minute.
 
 **The command** hands each step the result of the one before, along with your options as they were
-read. If it exits with 0, it has printed the report on the chosen point. If it exits with 1, no point
-was safe, and it has printed the report of that.
+read. If it exits with 0, other than for `--help`, it has printed the report on the chosen point. If
+it exits with 1, no point was safe, and it has printed the report of that.
 
 **Only tested:**
 - Reading the options and the GPX file, and so leaving out waypoints and extensions, and refusing
-  damage. Sample files are cut short and wiped at every position. Damage that leaves good XML, such
-  as a changed digit, isn't noticed.
+  damage. Sample files are cut short, wiped and overwritten at every position, and their elements are
+  renamed, wrapped and put in other namespaces. Damage that leaves the tags in order can go
+  unnoticed: a changed digit, points that were cut out or replaced by spaces, or text written from
+  the middle of one point to the same place in another.
 - That the units agree with the options' minutes, kilometers and meters.
 - The words and numbers in the reports and warnings. Adding up the climb and descent is proved, but
   not that it's done as far as the right point.
