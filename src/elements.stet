@@ -94,7 +94,7 @@ pub fn Reader.next_child(edit self) -> Element? {
 }
 
 fn stray_bytes(text: Str) -> Int {
-  if text.is_blank() { return 0 }
+  if text.trim().is_empty() { return 0 }
   var rest: Text = text
   for blank in blanks { rest = rest.replace(blank, "") }
   rest.size

@@ -48,6 +48,7 @@ test "a damaged document is refused, with the place and the reason" {
   expect refusal("<a><b/>1234 <!-- -->5678</a>") == "1:8 expected a tag, but found text"
   expect refusal("<t>\n1\u{1a}</t>")
     == "2:2 there's a control character here, so the file is damaged"
+  expect refusal("<a>{"\u{85}".repeat(24)}</a>") == "1:4 expected a tag, but found text"
   expect refusal("<t>1<b/></t>") == "1:5 expected text, but found <b>"
   expect refusal("<!DOCTYPE a [<!ENTITY b 'c'>]><a/>")
     == "1:13 declarations in a DOCTYPE aren't supported"
