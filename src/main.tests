@@ -112,6 +112,26 @@ test "a bad file is refused" with scenarios {
   })
 }
 
+// Runs the tool with the pace and times of README.md's example, on points that are each given as
+// "latitude longitude elevation".
+fn run_on(points: [Str], arguments: Str = "") -> CommandResult {
+  var text = ""
+  for point in points {
+    [latitude, longitude, meters] = point.words().list() else panic("a point has three parts")
+    text.add("<trkpt lat='{latitude}' lon='{longitude}'><ele>{meters}</ele></trkpt>\n")
+  }
+
+  write_file("t.gpx", "<gpx><trk><trkseg>\n{text}</trkseg></trk></gpx>")
+  run("t.gpx --sunset 16:45 {arguments}")
+}
+
+test "a coordinate that rounds to zero has no minus sign" with scenarios {
+  with_tool(() => {
+    actual = run_on(["-0.02 0 5", "-0.000001 -0.000004 5"])
+    expect actual.stdout.starts_with("Turn around at  0.00000, 0.00000, elevation 5 m")
+  })
+}
+
 // The model walks the hiker out and then back over the same ground, a leg at a time.
 fn minutes_to_walk(elevations: [Int], pace: F64, climb: F64, descent: F64) -> F64 {
   var minutes = 0.0
