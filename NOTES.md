@@ -45,6 +45,7 @@
   shape. Positions aren't smoothed, so a recording that wanders makes the trail longer.
 - A single bad reading that's off by a whole hill counts as a hill, which turns the hiker back early.
 - A point that leaves exactly the margin is safe.
+- A coordinate is printed to five places, and has no minus sign if that rounds it to zero.
 - The pace must be more than 0. The margin and the times for climb and descent can't be negative.
   The three rates can have up to three decimal places.
 - An empty `<ele>` is a missing elevation. One that isn't a number from -1,000 to 10,000 m, such as

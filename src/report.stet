@@ -47,9 +47,14 @@ pub fn warnings(track: Track) -> List<Text> {
 }
 
 fn place(point: TrackPoint) -> Text {
-  position = "{point.position.latitude.to_fixed(5)}, {point.position.longitude.to_fixed(5)}"
+  position = "{degrees(point.position.latitude)}, {degrees(point.position.longitude)}"
   elevation = point.elevation else return position
   "{position}, elevation {meters(elevation)} m"
+}
+
+fn degrees(coordinate: F64) -> Text {
+  text = coordinate.to_fixed(5)
+  if text == "-0.00000" { "0.00000" } else { text }
 }
 
 spec fn is_nearest_meter(whole: Int, millimeters: Int) -> Bool {
