@@ -132,6 +132,17 @@ test "a coordinate that rounds to zero has no minus sign" with scenarios {
   })
 }
 
+test "a placeholder for an elevation is a missing one" with scenarios {
+  placeholder = each("NaN", "-9999", "-32768")
+  with_tool(() => {
+    actual = run_on(["46 8 200", "46.01 8 {placeholder}", "46.02 8 300"])
+    expect actual.exit_code == 0
+    expect actual.stdout.contains("after 100 m up and 0 m down")
+    expect actual.stderr
+      == "turnaround: warning: no elevation at 1 of 3 points, so hills may be missed\n"
+  })
+}
+
 // The model walks the hiker out and then back over the same ground, a leg at a time.
 fn minutes_to_walk(elevations: [Int], pace: F64, climb: F64, descent: F64) -> F64 {
   var minutes = 0.0
