@@ -159,6 +159,27 @@ test "an empty elevation is a missing one" {
     == [point(90.0, -180.0, none)]
 }
 
+type Meters = Int where -40_000 <= it <= 40_000
+
+test "an elevation is a height, a placeholder or refused, however it's written" (drawn: Meters) {
+  meters = each(drawn, -9998, -9999, -10_000, -32_767, -32_768, 32_768, 9999, 0)
+  text = each("{meters}", " {meters}\n", "{meters}.000", "{meters}0e-1")
+  document = in_segment("<trkpt lat='1' lon='2'><ele>{text}</ele></trkpt>")
+  if -1000 <= meters <= 10_000 {
+    expect read(document).points == [point(1.0, 2.0, meters * 1000)]
+  } else if meters is -9999 | -32_768 {
+    expect read(document).points == [point(1.0, 2.0, none)]
+  } else {
+    expect refusal(document) == "an elevation must be from -1000 to 10000 meters"
+  }
+}
+
+test "NaN in any letter case is a missing elevation" {
+  text = "{each("n", " N")}{each("a", "A")}{each("n ", "N")}"
+  expect read(in_segment("<trkpt lat='1' lon='2'><ele>{text}</ele></trkpt>")).points
+    == [point(1.0, 2.0, none)]
+}
+
 test "Latin-1 and UTF-16 are read too" {
   characters = from_a_device.char_list().map(c => u8(Int(c)))
   expected = read(from_a_device)
