@@ -17,8 +17,6 @@
   "turnaround" can be on the way home, or at the trailhead itself.
 - **Should distances be measured on the Earth's true shape?** The sphere can be short, by 2 minutes
   in a 10-hour walk at 60° north, and that comes out of the margin.
-- **Should a placeholder for an elevation count as missing?** Today one `NaN` or -9999 gets the whole
-  file refused.
 - **May the turnaround lie between two track points?** Today it's always one of the file's own
   points, since nothing is known of the ground between them. On a track with few points, that can
   be well short of what the daylight allows.
@@ -48,8 +46,8 @@
 - A coordinate is printed to five places, and has no minus sign if that rounds it to zero.
 - The pace must be more than 0. The margin and the times for climb and descent can't be negative.
   The three rates can have up to three decimal places.
-- An empty `<ele>` is a missing elevation. One that isn't a number from -1,000 to 10,000 m, such as
-  the placeholder -9999, gets the file refused, as does a position that isn't on the globe.
+- An elevation that's neither missing nor a number from -1,000 to 10,000 m gets the file refused, as
+  does a position that isn't on the globe. A placeholder goes by its value, so -9999.0 is missing.
 - A file may be UTF-8, Latin-1, or UTF-16 with a byte-order mark. It's refused if its DOCTYPE has
   declarations, or if a track point's number is written with a reference such as `&#46;`.
 - A file with eight bytes in a row that are all 0, or all 0xFF, has been partly wiped, and is

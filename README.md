@@ -32,8 +32,9 @@ A rise or fall of at least `--min-hill` counts from its foot to its top, however
 Smaller ups and downs are leveled, so lower the option for clean data on rolling ground, and raise it
 for a noisy recording.
 
-A missing elevation is filled in on an even slope between its neighbors, or from the nearest one at
-either end of the track, and you get a warning. A track with no elevations at all is refused.
+An elevation is missing if it's left out, empty, `NaN` in any letter case, -9999 or -32768. It's
+filled in on an even slope between its neighbors, or from the nearest one at either end of the
+track, and you get a warning. A track with no elevations at all is refused.
 
 ## What's proved, and what's tested
 The proofs run from the track's points to the chosen turnaround. They're about runs that finish, and

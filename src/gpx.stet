@@ -109,7 +109,7 @@ fn read_point(edit reader: Reader, root: Element, point: Element) -> TrackPoint 
     }
 
     meters = in_element.text()
-    if meters.is_blank() { return }
+    if is_missing_elevation(meters.trim()) { return }
     elevation = parse_elevation(meters)
       else fail in_element.error(element, "an elevation must be from -1000 to 10000 meters")
   })
@@ -122,6 +122,12 @@ fn longitude_of(point: Element) -> Longitude? { Longitude.of(try number_attribut
 
 fn number_attribute(element: Element, name: Str) -> F64? {
   (try element.attributes.get(name)).trim().to_float()
+}
+
+// What devices and elevation maps write when they don't know the height.
+fn is_missing_elevation(text: Str) -> Bool {
+  if text.to_float() is some(meters) { return meters == -9999.0 or meters == -32_768.0 }
+  text.is_blank() or text.equals_no_case_ascii("nan")
 }
 
 fn parse_elevation(text: Str) -> Elevation? {

@@ -197,7 +197,7 @@ test "a bad position is refused" {
 }
 
 test "a bad elevation is refused" {
-  bad = each("high", "NaN", "12 m", "-9999", "10000.1", "1e308")
+  bad = each("high", "NaNa", "-NaN", "inf", "12 m", "-9999.0001", "10000.1", "1e308")
   expect refusal(in_segment("<trkpt lat='0' lon='0'><ele>{bad}</ele></trkpt>"))
     == "an elevation must be from -1000 to 10000 meters"
 }
