@@ -143,6 +143,33 @@ test "a placeholder for an elevation is a missing one" with scenarios {
   })
 }
 
+const all_zero = "its elevations are all 0, so the hills can't be timed "
+  + "(if it really is level, give --climb 0 --descent 0)"
+
+const beach = ["-0.02 8 0", "-0.01 8 -32768", "-0.000001 8 0"]
+
+test "a track whose elevations are all 0 is refused if hills take time" with scenarios {
+  rates = each("", "--climb 0", "--descent 0", "--climb 0.001 --descent 0")
+  with_tool(() => { expect run_on(beach, rates) == refusal("t.gpx: {all_zero}") })
+}
+
+test "it's accepted if they don't, and a 0 among other heights is real" with scenarios {
+  with_tool(() => {
+    stdout = """
+      Turn around at  0.00000, 8.00000, elevation 0 m (track point 3 of 3, the trail's end)
+      Distance        2.223 km along the trail
+      Reach it at     13:26, after 0 m up and 0 m down
+      Turn back by    15:48 at the latest
+      Back at         13:54 without a rest, 171 min before sunset
+
+      """
+    stderr = "turnaround: warning: no elevation at 1 of 3 points, so hills may be missed\n"
+    expect run_on(beach, "--climb 0 --descent 0") == CommandResult { stdout, stderr }
+    expect run_on(["46 8 50", "46.01 8 0", "46.02 8 50"]).stdout.contains("50 m up and 50 m down")
+    expect run_on(["46 8 0", "46.01 8 0.001"]).exit_code == 0
+  })
+}
+
 // The model walks the hiker out and then back over the same ground, a leg at a time.
 fn minutes_to_walk(elevations: [Int], pace: F64, climb: F64, descent: F64) -> F64 {
   var minutes = 0.0
