@@ -75,6 +75,13 @@ fn main() -> u8 {
       and any cli.read<Options>(_, _, _, _, _) returned options { is_as_asked(hike, options) }
   }
 
+  // Unless hills take no time, a hike is only planned on a track that has a height other than 0.
+  claim before plan.last_safe_turnaround(hike, _) {
+    (hike.pace.climb == 0 and hike.pace.descent == 0) or any gpx.read(_) returned track {
+      any point in track.points { point.elevation is some(height) and height != 0 }
+    }
+  }
+
   // The answer is worded from that choice, and the exit code agrees with it.
   claim before report.turnaround(hike, track, profile, turn) {
     (any gpx.read(_) returned read { identical(read, track) })

@@ -255,6 +255,13 @@ fn wandering_track(edit rng: random.Rng) -> List<Fix> {
     height += (rng.below(2 * reach + 1) - reach) * grain
   }
 
+  // Some files have 0 in place of all their heights, or all but a few.
+  if rng.below(10) == 0 {
+    for edit fix in fixes {
+      if fix.elevation is not none and rng.below(12) > 0 { fix.elevation = 0 }
+    }
+  }
+
   fixes
 }
 
@@ -279,12 +286,12 @@ fn request_for(fixes: [Fix], edit rng: random.Rng) -> Request {
     sunset: 0,
     margin: rng.below(60),
     pace: 1 + rng.below(25_000),
-    climb: rng.below(20_000),
-    descent: rng.below(10_000),
+    climb: if rng.below(6) == 0 { 0 } else { rng.below(20_000) },
+    descent: if rng.below(6) == 0 { 0 } else { rng.below(10_000) },
     min_hill: [1, 4, 10, 10, 25][rng.below(5)],
   }
 
-  if model.flaw(fixes) is not none { return request }
+  if model.flaw(fixes, request) is not none { return request }
   way = model.survey(fixes, request.min_hill)[..1 + rng.below(fixes.size)]
   spare = [-1, 0, 1, rng.below(60)][rng.below(4)]
   sunset = request.start + model.minutes_there_and_back(way, request) + request.margin + spare
@@ -300,7 +307,7 @@ fn as_options(request: Request) -> Text {
 }
 
 fn expected_result(fixes: [Fix], request: Request) -> CommandResult {
-  if model.flaw(fixes) is some(reason) { return refusal("a.gpx: {reason}") }
+  if model.flaw(fixes, request) is some(reason) { return refusal("a.gpx: {reason}") }
   (exit_code, stdout) = model.answer(fixes, request)
   CommandResult { exit_code, stdout, stderr: model.warnings(fixes) }
 }

@@ -98,10 +98,16 @@ fn levels(heights: [Int], min_hill: Int) -> List<Int> {
 }
 
 // Returns why the track can't be timed, or none if it can.
-pub fn flaw(fixes: [Fix]) -> Text? {
+pub fn flaw(fixes: [Fix], request: Request) -> Text? {
   if distance_to(fixes, fixes.size - 1) == 0 { return "its track never leaves the first point" }
-  if fixes.any(fix => fix.elevation is not none) { return none }
-  "its track has no elevations, so the hills can't be timed"
+  heights = fixes.filter_map(fix => fix.elevation)
+  if heights.is_empty() {
+    return "its track has no elevations, so the hills can't be timed"
+  }
+
+  if heights.any(height => height != 0) or request.climb + request.descent == 0 { return none }
+  "its elevations are all 0, so the hills can't be timed "
+    + "(if it really is level, give --climb 0 --descent 0)"
 }
 
 pub fn survey(fixes: [Fix], min_hill: Int) -> List<Spot> {
