@@ -7,9 +7,6 @@
   level ground with a reading every meter, each off by a random 2 m or so, it finds 254 m of climb
   and turns back at 5.5 km in place of 8.1. The alternative is to look at a hill's length too, or to
   warn when much was leveled.
-- **Is an elevation of 0 real?** Today it is, though some programs write 0 when they don't know. The
-  example with every elevation 0 sends the hiker to the trail's end, and home 56 min after sunset.
-  The alternative is to warn of such a track, or to refuse it.
 - **Should a suspiciously long leg get a warning?** Points that were cut out of a file can't always
   be noticed, and the straight line that's left can miss a hill. A gap between segments does get
   one, but is then walked too, even if that's because the same track is in the file twice.

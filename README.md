@@ -36,6 +36,10 @@ An elevation is missing if it's left out, empty, `NaN` in any letter case, -9999
 filled in on an even slope between its neighbors, or from the nearest one at either end of the
 track, and you get a warning. A track with no elevations at all is refused.
 
+So is a track whose elevations are all 0, apart from missing ones, since some programs write 0 when
+they don't know. For a walk that really is at sea level, give `--climb 0 --descent 0`. A 0 among
+other heights is real.
+
 ## What's proved, and what's tested
 The proofs run from the track's points to the chosen turnaround. They're about runs that finish, and
 don't rule out a crash.

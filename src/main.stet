@@ -116,9 +116,13 @@ fn main() -> u8 {
     return complain(bad_input, "{name}: {e.message}")
   }
 
+  hike = options.hike()
+  trail.check_heights(track.points, hike.pace) catch e {
+    return complain(bad_input, "{name}: {e.message}")
+  }
+
   for warning in report.warnings(track) { io.print_error("turnaround: warning: {warning}") }
 
-  hike = options.hike()
   (answer, exit_code) = match plan.last_safe_turnaround(hike, profile) {
     some(turn) => (report.turnaround(hike, track, profile, turn), found)
     none => (report.no_turnaround(hike, profile), none_is_safe)

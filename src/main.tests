@@ -220,6 +220,11 @@ test "the answer matches a hiker who walks it" (
     ]
   }
 
+  if elevations.all(meters => meters == 0) and climb + descent > 0 {
+    exit_code = 2
+    expected = []
+  }
+
   with_tool(() => {
     write_file("a.gpx", track_north(elevations))
     times = "--start 8:00 --sunset {clock_text(sunset)} --margin {margin}"

@@ -1,7 +1,7 @@
 // Turns a track's points into the elevation profile that the walk is timed on.
 import ./gpx { Position, TrackPoint }
 import ./hills
-import ./walking { Distance, Elevation, Station }
+import ./walking { Distance, Elevation, Pace, Station }
 
 const earth_radius_mm = 6_371_008_800.0
 
@@ -11,6 +11,9 @@ pub table TrailError | message: Str {
   no_points          | "it has no track points (waypoints and route points don't count)"
   no_length          | "its track never leaves the first point"
   no_elevations      | "its track has no elevations, so the hills can't be timed"
+  all_zero
+    | "its elevations are all 0, so the hills can't be timed "
+      + "(if it really is level, give --climb 0 --descent 0)"
 }
 
 // Returns a station for each point, with missing elevations filled in and the jitter taken out.
@@ -47,6 +50,15 @@ pub fn profile(points: [TrackPoint], min_hill: hills.Height) -> List<Station> {
   if distances.last() == 0 { fail TrailError.no_length }
   levels = hills.without_jitter(filled_elevations(points, distances), min_hill)
   List.filled_by(points.size, at => Station { distance: distances[at], elevation: levels[at] })
+}
+
+// Some programs write 0 for a height that they don't know, so a track with no other height can only
+// be timed if hills add nothing.
+pub fn check_heights(points: [TrackPoint], pace: Pace) {
+  if pace.climb == 0 and pace.descent == 0 { return }
+  if not points.any(point => point.elevation is some(height) and height != 0) {
+    fail TrailError.all_zero
+  }
 }
 
 // The millimeters from the first point to this one, a leg at a time.
