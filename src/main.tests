@@ -170,6 +170,59 @@ test "it's accepted if they don't, and a 0 among other heights is real" with sce
   })
 }
 
+// The answer when the daylight runs out between two points, so that there's no time to rest.
+fn out_of_daylight(place: Str, distance: Str, time: Str, up: Int, down: Int) -> Text {
+  """
+    Turn around at  {place}
+    Distance        {distance} km along the trail
+    Reach it at     {time}, after {up} m up and {down} m down
+    Turn back by    {time} at the latest
+    Back at         16:15 without a rest, 30 min before sunset
+
+    """
+}
+
+test "the turnaround can be partway along the first leg" with scenarios {
+  with_tool(() => {
+    place = "46.07307, 8.00000, elevation 1000 m (between track points 1 and 2 of 2)"
+    expect run_on(["46 8 1000", "46.15 8 1000"])
+      == CommandResult { stdout: out_of_daylight(place, "8.125", "14:37", 0, 0) }
+  })
+}
+
+test "part of a leg is an even slope, out and home" with scenarios {
+  with_tool(() => {
+    place = "46.04980, 8.00000, elevation 1183 m (between track points 2 and 3 of 4)"
+    expect run_on(["46 8 1500", "46.02 8 1600", "46.07 8 900", "46.08 8 900"])
+      == CommandResult { stdout: out_of_daylight(place, "5.538", "14:24", 100, 417) }
+  })
+}
+
+test "a leg crosses the date line the short way, and may have no elevation" with scenarios {
+  with_tool(() => {
+    place = "0.00000, -179.96336 (between track points 2 and 3 of 4)"
+    expect run_on(["0 179.97 200", "0 179.99 NaN", "0 -179.9 -9999", "0 -179.89 500"])
+      == CommandResult {
+        stdout: out_of_daylight(place, "7.410", "14:43", 143, 0),
+        stderr: "turnaround: warning: no elevation at 2 of 4 points, so hills may be missed\n",
+      }
+  })
+}
+
+// Runs the tool on twenty humps of 9 m, over 8.9 km.
+fn run_on_humps(arguments: Str) -> CommandResult {
+  points = List.filled_by(41, at => "{decimal(46_000 + 2 * at, 3)} 8 {1000 + at % 2 * 9}")
+  run_on(points.map(point => point[..]), arguments)
+}
+
+test "humps that count are timed as far as the turnaround" with scenarios {
+  with_tool(() => {
+    place = "46.06077, 8.00000, elevation 1003 m (between track points 31 and 32 of 41)"
+    expect run_on_humps("--min-hill 3")
+      == CommandResult { stdout: out_of_daylight(place, "6.757", "14:37", 138, 135) }
+  })
+}
+
 // The model walks the hiker out and then back over the same ground, a leg at a time.
 fn minutes_to_walk(elevations: [Int], pace: F64, climb: F64, descent: F64) -> F64 {
   var minutes = 0.0
