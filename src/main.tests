@@ -223,17 +223,41 @@ test "humps that count are timed as far as the turnaround" with scenarios {
   })
 }
 
+// In meters.
+data Waymark { along: F64, height: F64 }
+
 // The model walks the hiker out and then back over the same ground, a leg at a time.
-fn minutes_to_walk(elevations: [Int], pace: F64, climb: F64, descent: F64) -> F64 {
+fn minutes_to_walk(way: [Waymark], pace: F64, climb: F64, descent: F64) -> F64 {
   var minutes = 0.0
-  for at in 1..elevations.size {
-    hundreds = F64(elevations[at] - elevations[at - 1]) / 100.0
-    minutes += 1.000755722 * pace
+  for at in 1..way.size {
+    hundreds = (way[at].height - way[at - 1].height) / 100.0
+    minutes += (way[at].along - way[at - 1].along).abs() / 1000.0 * pace
       + if hundreds > 0.0 { hundreds * climb } else { -hundreds * descent }
   }
 
-  minutes
+  // A whole meter often takes a whole number of minutes, which floats would only just miss.
+  minutes.round_to(10)
 }
+
+// The way along `track_north` to this distance.
+fn way_north(elevations: [Int], along: F64) -> List<Waymark> {
+  var way: List<Waymark> = [Waymark { along: 0.0, height: F64(elevations[0]) }]
+  for at in 1..elevations.size {
+    (from, to) = (way[at - 1], Waymark { along: meters_north(at), height: F64(elevations[at]) })
+    if to.along >= along {
+      share = (along - from.along) / (to.along - from.along)
+      way.push(Waymark { along, height: from.height + share * (to.height - from.height) })
+      break
+    }
+
+    way.push(to)
+  }
+
+  way
+}
+
+// How far a point of `track_north` is from the first, rounded up to a millimeter.
+fn meters_north(point: Int) -> F64 { (F64(point) * 1_000_755.722_1).ceil() / 1000.0 }
 
 fn clock_text(minutes: F64) -> Text {
   whole = minutes.to_int() else panic("the model's times are small")
@@ -258,19 +282,25 @@ test "the answer matches a hiker who walks it" (
   sunset = start + F64(half_hours * 30)
   deadline = sunset - F64(margin)
   var expected: List<Text> = ["No safe turnaround"], exit_code: u8 = 1
-  for count in 2..=elevations.size {
-    way = elevations[..count]
+  points = List.filled_by(elevations.size, meters_north)
+  whole_meters = List.filled_by(elevations.size * 1001, meter => F64(meter))
+  for along in reverse (points + whole_meters).sorted_by(along => along) {
+    if along == 0.0 or along > points[points.size - 1] { continue }
+    way = way_north(elevations, along)
     out = minutes_to_walk(way, F64(pace) + 0.5, F64(climb), F64(descent))
     home = minutes_to_walk(way.reversed(), F64(pace) + 0.5, F64(climb), F64(descent))
-    if start + out + home > deadline { continue }
+    back_at = (start + out + home).round_to(9)
+    if back_at > deadline { continue }
     exit_code = 0
     expected = [
-      "(track point {count} of",
-      "Distance        {count - 1}.",
+      if points.has(along) { "(track point {way.size} of" } else { " and {way.size} of" },
+      "Distance        {(along.floor() / 1000.0).to_fixed(3)} km",
       "Reach it at     {clock_text((start + out).floor())}",
       "Turn back by    {clock_text((deadline - home).floor())}",
-      "Back at         {clock_text((start + out + home).ceil())}",
+      "Back at         {clock_text(back_at.ceil())}",
     ]
+
+    break
   }
 
   if elevations.all(meters => meters == 0) and climb + descent > 0 {

@@ -1,5 +1,7 @@
 // A slow model of the whole command, which shares no code with it. Lengths are in millimeters.
 
+import arrays
+
 // The position is in hundred-thousandths of a degree, and the elevation in tenths of a meter.
 pub data Fix { north: Int, east: Int, elevation: Int?, starts_segment: Bool }
 
@@ -19,6 +21,8 @@ pub data Spot { distance: Int, level: Int }
 // Times are worked out exactly, in billionths of a minute.
 const minute = 1_000_000_000
 
+const earth_radius = 6_371_008_800.0
+
 pub fn decimal(units: Int, places: Int) -> Text {
   sign = if units < 0 { "-" } else { "" }
   "{sign}{units.abs() / 10.pow(places)}.{(units.abs() % 10.pow(places)).zero_pad(places)}"
@@ -32,15 +36,16 @@ fn in_space(fix: Fix) -> [F64; 3] {
 }
 
 // Each leg is the arc over the straight line through the Earth.
+fn angle_between(from: Fix, to: Fix) -> F64 {
+  (a, b) = (in_space(from), in_space(to))
+  chord = ((a[0] - b[0]).powi(2) + (a[1] - b[1]).powi(2) + (a[2] - b[2]).powi(2)).sqrt()
+  2.0 * (chord / 2.0).asin()
+}
+
 fn distance_to(fixes: [Fix], to: Int) -> Int {
   var angle = 0.0
-  for at in 0..to {
-    (a, b) = (in_space(fixes[at]), in_space(fixes[at + 1]))
-    chord = ((a[0] - b[0]).powi(2) + (a[1] - b[1]).powi(2) + (a[2] - b[2]).powi(2)).sqrt()
-    angle += 2.0 * (chord / 2.0).asin()
-  }
-
-  (angle * 6_371_008_800.0).ceil().to_int() else panic("the model's tracks are short")
+  for at in 0..to { angle += angle_between(fixes[at], fixes[at + 1]) }
+  (angle * earth_radius).ceil().to_int() else panic("the model's tracks are short")
 }
 
 fn height_at(fixes: [Fix], distances: [Int], at: Int) -> Int {
@@ -133,25 +138,98 @@ pub fn minutes_there_and_back(way: [Spot], request: Request) -> Int {
   (time_to_walk(way, request) + time_to_walk(way.reversed(), request)).ceil_div(minute)
 }
 
-fn kilometers(spot: Spot) -> Text { "{decimal(spot.distance / 1000, 3)} km" }
+// A track point, or a place some millimeters past it and short of the next.
+data Stop { point: Int, past: Int }
+
+// The way to a stop. It's drawn `scale` times larger, so that part of a leg has a whole height.
+data Way { spots: List<Spot>, scale: Int }
+
+fn way_to(spots: [Spot], stop: Stop) -> Way {
+  if stop.past == 0 { return Way { spots: spots[..stop.point + 1], scale: 1 } }
+  (from, to) = (spots[stop.point], spots[stop.point + 1])
+  scale = to.distance - from.distance
+  whole_legs = spots[..stop.point + 1].map(spot => Spot {
+    distance: spot.distance * scale,
+    level: spot.level * scale,
+  })
+
+  end = Spot {
+    distance: (from.distance + stop.past) * scale,
+    level: from.level * (scale - stop.past) + to.level * stop.past,
+  }
+
+  Way { spots: whole_legs + [end], scale }
+}
+
+fn Way.out(self, request: Request) -> Int { time_to_walk(@spots, request) }
+fn Way.home(self, request: Request) -> Int { time_to_walk(@spots.reversed(), request) }
+
+// Tries every track point and every whole meter, from the trail's end back to its start.
+fn farthest_safe_stop(spots: [Spot], request: Request) -> Stop? {
+  var stops = List<Stop>()
+  for point, spot in spots {
+    if spot.distance > 0 { stops.push(Stop { point, past: 0 }) }
+    next = spots.get(point + 1) else break
+    for meter in spot.distance / 1000 + 1..next.distance.ceil_div(1000) {
+      stops.push(Stop { point, past: meter * 1000 - spot.distance })
+    }
+  }
+
+  daylight = request.sunset - request.margin - request.start
+  stops.last_where(stop => {
+    way = way_to(spots, stop)
+    way.out(request) + way.home(request) <= daylight * minute * way.scale
+  })
+}
+
+fn degrees(radians: F64) -> Text {
+  decimal((radians.to_degrees() * 1e5).round().to_int() else panic("an angle is small"), 5)
+}
+
+// Mixes the two ends' directions from the Earth's center.
+fn position_between(from: Fix, to: Fix, millimeters: Int) -> Text {
+  (a, b) = (in_space(from), in_space(to))
+  (done, whole) = (F64(millimeters) / earth_radius, angle_between(from, to))
+  [x, y, z] = arrays.map([0, 1, 2], i => (whole - done).sin() * a[i] + done.sin() * b[i])
+  "{degrees(z.atan2(x.hypot(y)))}, {degrees(y.atan2(x))}"
+}
+
+fn describe(fixes: [Fix], stop: Stop, scale: Int) -> Text {
+  from = fixes[stop.point]
+  if stop.past == 0 {
+    var place = "{decimal(from.north, 5)}, {decimal(from.east, 5)}"
+    if from.elevation is some(tenths) { place += ", elevation {(tenths + 5).floor_div(10)} m" }
+    end = if stop.point + 1 == fixes.size { ", the trail's end" } else { "" }
+    return "{place} (track point {stop.point + 1} of {fixes.size}{end})"
+  }
+
+  to = fixes[stop.point + 1]
+  var place = position_between(from, to, stop.past)
+  if from.elevation is some(first) and to.elevation is some(last) {
+    tenths = first * (scale - stop.past) + last * stop.past
+    place += ", elevation {(tenths + 5 * scale).floor_div(10 * scale)} m"
+  }
+
+  "{place} (between track points {stop.point + 1} and {stop.point + 2} of {fixes.size})"
+}
+
+fn kilometers(millimeters: Int) -> Text { "{decimal(millimeters / 1000, 3)} km" }
 
 // Returns the exit code, and all that's printed on standard output.
 pub fn answer(fixes: [Fix], request: Request) -> (u8, Text) {
   spots = survey(fixes, request.min_hill)
   deadline = request.sunset - request.margin
-  for at in reverse 0..spots.size {
-    way = spots[..at + 1]
-    back_at = request.start + minutes_there_and_back(way, request)
-    if spots[at].distance == 0 or back_at > deadline { continue }
-    reach_at = request.start + time_to_walk(way, request) / minute
-    turn_by = deadline - time_to_walk(way.reversed(), request).ceil_div(minute)
-    (up, down) = ((climb(way) + 500) / 1000, (climb(way.reversed()) + 500) / 1000)
-    var place = "{decimal(fixes[at].north, 5)}, {decimal(fixes[at].east, 5)}"
-    if fixes[at].elevation is some(tenths) { place += ", elevation {(tenths + 5).floor_div(10)} m" }
-    end = if way.size == spots.size { ", the trail's end" } else { "" }
+  if farthest_safe_stop(spots, request) is some(stop) {
+    way = way_to(spots, stop)
+    (out, home) = (way.out(request), way.home(request))
+    reach_at = request.start + out / (minute * way.scale)
+    turn_by = deadline - home.ceil_div(minute * way.scale)
+    back_at = request.start + (out + home).ceil_div(minute * way.scale)
+    up = (climb(way.spots) / way.scale + 500) / 1000
+    down = (climb(way.spots.reversed()) / way.scale + 500) / 1000
     lines = """
-      Turn around at  {place} (track point {way.size} of {spots.size}{end})
-      Distance        {kilometers(spots[at])} along the trail
+      Turn around at  {describe(fixes, stop, way.scale)}
+      Distance        {kilometers(spots[stop.point].distance + stop.past)} along the trail
       Reach it at     {clock(reach_at)}, after {up} m up and {down} m down
       Turn back by    {clock(turn_by)} at the latest
       Back at         {clock(back_at)} without a rest, {request.sunset - back_at} min before sunset
@@ -164,7 +242,7 @@ pub fn answer(fixes: [Fix], request: Request) -> (u8, Text) {
   reason = if request.start >= deadline {
     "a start at {clock(request.start)} leaves no time to walk"
   } else {
-    "even the first track point, {kilometers(nearest)} out, is too far"
+    "even the first track point, {kilometers(nearest.distance)} out, is too far"
   }
 
   limits = "sunset at {clock(request.sunset)} and a margin of {request.margin} min"
