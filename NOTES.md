@@ -14,17 +14,15 @@
   "turnaround" can be on the way home, or at the trailhead itself.
 - **Should distances be measured on the Earth's true shape?** The sphere can be short, by 2 minutes
   in a 10-hour walk at 60° north, and that comes out of the margin.
-- **May the turnaround lie between two track points?** Today it's always one of the file's own
-  points, since nothing is known of the ground between them. On a track with few points, that can
-  be well short of what the daylight allows.
 - **What if the sun sets after midnight?** The start and the sunset are taken to be on the same day,
   so a sunset that's earlier than the start means that no point is safe. Reading it as tomorrow's
   would send a late starter into the dark. In the far north, give 23:59.
 
 ## Rules that must always hold
-1. If I turn around where and when it says, I'm back with my whole margin left before sunset.
-2. It doesn't turn me back early: no later track point is safe. It says that none is safe exactly
-   when no point beyond the trailhead is.
+1. If I turn around where and when it says, even between points, I'm back with my whole margin left
+   before sunset.
+2. It doesn't turn me back early: no track point or whole meter beyond the turnaround is safe. It
+   says that none is safe exactly when none beyond the trailhead is.
 3. My way home is timed by itself: what I went down, I have to climb.
 4. Jitter in the recorded elevation doesn't add up to hills.
 5. A real hill counts, from its foot to its top.
@@ -40,6 +38,9 @@
   shape. Positions aren't smoothed, so a recording that wanders makes the trail longer.
 - A single bad reading that's off by a whole hill counts as a hill, which turns the hiker back early.
 - A point that leaves exactly the margin is safe.
+- At the same distance, a safe track point wins over a whole meter, and the last of several safe
+  track points wins.
+- Between two points on exactly opposite sides of the Earth, any of the shortest lines may be used.
 - A coordinate is printed to five places, and has no minus sign if that rounds it to zero.
 - The pace must be more than 0. The margin and the times for climb and descent can't be negative.
   The three rates can have up to three decimal places.

@@ -10,11 +10,11 @@ have to climb.
 
 prints
 
-    Turn around at  46.54200, 8.00394, elevation 1177 m (track point 22 of 31)
-    Distance        5.212 km along the trail
-    Reach it at     14:20, after 99 m up and 400 m down
-    Turn back by    14:30 at the latest
-    Back at         16:06 without a rest, 39 min before sunset
+    Turn around at  46.54396, 8.00517, elevation 1142 m (between track points 22 and 23 of 31)
+    Distance        5.450 km along the trail
+    Reach it at     14:24, after 99 m up and 435 m down
+    Turn back by    14:24 at the latest
+    Back at         16:15 without a rest, 30 min before sunset
 
 | Option | Meaning |
 |-|-|
@@ -26,6 +26,15 @@ prints
 
 It exits with 0 if it found a point, 1 if it says that none is safe, 2 for a bad option or file, and
 3 if the answer couldn't be written.
+
+## Where it turns you around
+The turnaround is the farthest safe place among the track points and the whole meters of distance
+from the trailhead.
+
+The ground between two points is taken as an even slope, even across a gap between segments. Part of
+a leg is timed by the filtered heights at its ends, and counts toward the meters up and down. Its
+position is on the shortest line on the globe. The elevation that's printed is on an even slope
+between the two recorded ones, and is left out if either is missing.
 
 ## Elevations
 A rise or fall of at least `--min-hill` counts from its foot to its top, however gentle it is.
@@ -68,10 +77,11 @@ hills, and real humps that are lower aren't timed at all.
   than that comes out level.
 
 **The turnaround,** on that profile and at the pace given:
-- The chosen point gets you back with the whole margin, even if you wait there until the time to turn
-  back. That time is the last minute that does.
+- The chosen place is a track point or a whole meter of the trail. It gets you back with the whole
+  margin, even if you wait there until the time to turn back. That time is the last minute that does.
 - On the way home, what you went down is timed as a climb, and what you climbed as a descent.
-- No later track point is safe, and none is chosen only if no point beyond the trailhead is safe.
+- No track point or whole meter beyond it is safe, and none is chosen only if none beyond the
+  trailhead is safe.
 - The time to reach it is rounded down, and the time back is rounded up, by less than a minute.
 
 **The command** hands each step the result of the one before, along with your options as they were
@@ -85,8 +95,9 @@ it exits with 1, no point was safe, and it has printed the report of that.
   unnoticed: a changed digit, points that were cut out or replaced by spaces, or text written from
   the middle of one point to the same place in another.
 - That the units agree with the options' minutes, kilometers and meters.
-- The words and numbers in the reports and warnings. Adding up the climb and descent is proved, but
-  not that it's done as far as the right point.
+- The words and numbers in the reports and warnings, including the position and elevation between
+  two points. Adding up the climb and descent is proved, but not that it's done as far as the right
+  place.
 - That a good file gets an answer at all.
 
 For those, all that the command prints is compared with a slow model, on drawn tracks that wander,

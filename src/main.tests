@@ -32,11 +32,11 @@ fn refusal(message: Str) -> CommandResult {
 test "it prints the point, its distance and the times" with scenarios {
   with_tool(() => {
     stdout = """
-      Turn around at  46.52700, 8.00000, elevation 900 m (track point 4 of 5)
-      Distance        3.002 km along the trail
-      Reach it at     13:48, after 0 m up and 600 m down
-      Turn back by    14:23 at the latest
-      Back at         15:25 without a rest, 65 min before sunset
+      Turn around at  46.53373, 8.00000, elevation 750 m (between track points 4 and 5 of 5)
+      Distance        3.751 km along the trail
+      Reach it at     14:00, after 0 m up and 750 m down
+      Turn back by    14:00 at the latest
+      Back at         16:00 without a rest, 30 min before sunset
 
       """
     expect run("canyon.gpx") == CommandResult { stdout }
@@ -47,7 +47,7 @@ test "it prints the point, its distance and the times" with scenarios {
 test "it says so when no point is safe" with scenarios {
   with_tool(() => {
     too_far = "even the first track point, 1.000 km out, is too far, with sunset at 14:00"
-    expect run("canyon.gpx --sunset 14:00") == CommandResult {
+    expect run("canyon.gpx --sunset 14:00 --pace 20000") == CommandResult {
       exit_code: 1,
       stdout: "No safe turnaround: {too_far} and a margin of 30 min.\n",
     }

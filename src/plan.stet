@@ -1,13 +1,16 @@
 // Chooses the turnaround point on an elevation profile.
 import ./clock { ClockTime }
-import ./walking { Pace, Station, climb_to, descent_to, leg_ticks, ticks_per_minute }
+import ./walking {
+  Pace, Place, Station, climb_to, descent_to, is_on_trail, leg_ticks, share_down, share_up,
+  ticks_per_minute,
+}
 
 pub type Margin = Int where it >= 0, "can't be negative"  // In minutes.
 pub data Hike { start: ClockTime, sunset: ClockTime, margin: Margin, pace: Pace }
 
 // The times are whole minutes, each rounded to the safe side.
 pub data Turnaround {
-  index: Size,  // The station's position in the profile.
+  place: Place,
   reach_at: ClockTime,
   turn_by: ClockTime,  // The latest time to start for home.
   back_at: ClockTime,  // For a hiker who turns around without a rest.
@@ -40,68 +43,146 @@ pub proof fn way_home_is_reversed(pace: Pace, profile: [Station], index: Int) {
 
 spec fn ticks(minutes: Int) -> Int { minutes * ticks_per_minute }
 
-spec fn arrival(hike: Hike, profile: [Station], index: Int) -> Int {
-  ticks(hike.start.minute) + ticks_out(hike.pace, profile, index)
+// The whole of the leg that a place is on, walked out, and walked home.
+spec fn leg_out(pace: Pace, profile: [Station], place: Place) -> Int {
+  if place.past == 0 {
+    0
+  } else {
+    leg_ticks(pace, profile[place.index], profile[place.index + 1])
+  }
 }
 
-spec fn homecoming(hike: Hike, profile: [Station], index: Int) -> Int {
-  arrival(hike, profile, index) + ticks_home(hike.pace, profile, index)
+spec fn leg_home(pace: Pace, profile: [Station], place: Place) -> Int {
+  if place.past == 0 {
+    0
+  } else {
+    leg_ticks(pace, profile[place.index + 1], profile[place.index])
+  }
+}
+
+// Part of a leg can take part of a tick. These three round it the way that their minutes are
+// rounded, so they compare with a whole minute just as the exact times do.
+spec fn arrival(hike: Hike, profile: [Station], place: Place) -> Int {
+  ticks(hike.start.minute)
+    + ticks_out(hike.pace, profile, place.index)
+    + share_down(profile, place, leg_out(hike.pace, profile, place))
+}
+
+spec fn way_home(pace: Pace, profile: [Station], place: Place) -> Int {
+  ticks_home(pace, profile, place.index) + share_up(profile, place, leg_home(pace, profile, place))
+}
+
+spec fn homecoming(hike: Hike, profile: [Station], place: Place) -> Int {
+  both_ways = leg_out(hike.pace, profile, place) + leg_home(hike.pace, profile, place)
+  ticks(hike.start.minute)
+    + ticks_out(hike.pace, profile, place.index)
+    + ticks_home(hike.pace, profile, place.index)
+    + share_up(profile, place, both_ways)
 }
 
 spec fn keeps_margin(hike: Hike, home_at: Int) -> Bool {
   home_at + ticks(hike.margin) <= ticks(hike.sunset.minute)
 }
 
-// Standing still at the trailhead isn't a hike, however many points were recorded there.
-spec fn is_safe_turnaround(hike: Hike, profile: [Station], index: Int) -> Bool {
-  profile[index].distance > 0 and keeps_margin(hike, homecoming(hike, profile, index))
+spec fn distance_to(profile: [Station], place: Place) -> Int {
+  profile[place.index].distance + place.past
 }
 
-// Returns the last station from which the hiker gets back with the margin intact.
-pub fn last_safe_turnaround(hike: Hike, profile: [Station]) -> Turnaround? {
-  claim if result is some(turn) {
-    0 < turn.index < profile.size and is_safe_turnaround(hike, profile, turn.index)
-  }
+spec fn is_station_or_whole_meter(profile: [Station], place: Place) -> Bool {
+  is_on_trail(profile, place) and (place.past == 0 or distance_to(profile, place) % 1000 == 0)
+}
 
-  claim every index in 1..profile.size {
-    if is_safe_turnaround(hike, profile, index) { result is some(turn) and index <= turn.index }
+// Standing still at the trailhead isn't a hike, however many points were recorded there.
+spec fn is_safe_turnaround(hike: Hike, profile: [Station], place: Place) -> Bool {
+  is_station_or_whole_meter(profile, place)
+    and distance_to(profile, place) > 0
+    and keeps_margin(hike, homecoming(hike, profile, place))
+}
+
+// Returns the last station or whole meter from which the hiker gets back with the margin intact.
+pub fn last_safe_turnaround(hike: Hike, profile: [Station]) -> Turnaround? {
+  proved require every at in 1..profile.size { profile[at - 1].distance <= profile[at].distance }
+
+  claim if result is some(turn) { is_safe_turnaround(hike, profile, turn.place) }
+
+  claim every place: Place {
+    if is_safe_turnaround(hike, profile, place) {
+      result is some(turn)
+        and place.index <= turn.place.index
+        and distance_to(profile, place) <= distance_to(profile, turn.place)
+    }
   }
 
   // The arrival is rounded down, and the homecoming up, by less than a minute.
   claim if result is some(turn) {
-    0 <= arrival(hike, profile, turn.index) - ticks(turn.reach_at.minute) < ticks(1)
-      and 0 <= ticks(turn.back_at.minute) - homecoming(hike, profile, turn.index) < ticks(1)
+    0 <= arrival(hike, profile, turn.place) - ticks(turn.reach_at.minute) < ticks(1)
+      and 0 <= ticks(turn.back_at.minute) - homecoming(hike, profile, turn.place) < ticks(1)
   }
 
   // A hiker who goes by the times given, and rests until the last minute, still keeps the margin.
   claim if result is some(turn) {
     hike.start.minute <= turn.reach_at.minute <= turn.turn_by.minute
       and keeps_margin(hike, ticks(turn.back_at.minute))
-      and keeps_margin(
-        hike,
-        ticks(turn.turn_by.minute) + ticks_home(hike.pace, profile, turn.index),
-      )
+      and keeps_margin(hike, ticks(turn.turn_by.minute) + way_home(hike.pace, profile, turn.place))
   }
 
   // It's the last such minute: a hiker who leaves a minute later eats into the margin.
   claim if result is some(turn) {
     not keeps_margin(
       hike,
-      ticks(turn.turn_by.minute + 1) + ticks_home(hike.pace, profile, turn.index),
+      ticks(turn.turn_by.minute + 1) + way_home(hike.pace, profile, turn.place),
     )
   }
 
   start = i128(hike.start.minute) * ticks_per_minute
   deadline = (i128(hike.sunset.minute) - hike.margin) * ticks_per_minute
   trips = trips_within(deadline - start, hike.pace, profile)
-  index = try profile[..trips.size].find_last_where(station => station.distance > 0)
-  if index == 0 { return none }
-  trip = trips[index]
+  trip = try trips.last()
+  place = farthest_from(trips.size - 1, deadline - start - trip.out - trip.home, hike.pace, profile)
+  if place.distance(profile) == 0 { return none }
+  (from, to) = place.leg(profile)
+  (out, home) = (hike.pace.ticks(from, to), hike.pace.ticks(to, from))
+  proof shares_add_up(profile, place, out, home)
   Turnaround {
-    index,
-    reach_at: minute_down(start + trip.out),
-    turn_by: minute_down(deadline - trip.home),
-    back_at: minute_up(start + trip.out + trip.home),
+    place,
+    reach_at: minute_down(start + trip.out + place.share(profile, out)),
+    turn_by: minute_down(deadline - trip.home - place.share_rounded_up(profile, home)),
+    back_at: minute_up(start + trip.out + trip.home + place.share_rounded_up(profile, out + home)),
+  }
+}
+
+proof fn shares_add_up(profile: [Station], place: Place, out: Int, home: Int) {
+  claim share_down(profile, place, out) + share_up(profile, place, home)
+    <= share_up(profile, place, out + home)
+}
+
+// Goes on from the last station that's safe to the last whole meter that the spare ticks allow,
+// there and back. If there isn't one, it stays at the station.
+fn farthest_from(index: Size, spare: i128, pace: Pace, profile: [Station]) -> Place {
+  claim every other: Place {
+    if other.index == index
+        and spare >= 0
+        and is_station_or_whole_meter(profile, other)
+        and share_up(profile, other, leg_out(pace, profile, other) + leg_home(pace, profile, other))
+          <= spare {
+      other.past <= result.past
+    }
+  }
+
+  station = Place { index, past: 0 }
+  from = profile[index]
+  to = profile.get(index + 1) else return station
+  (out, home) = (pace.ticks(from, to), pace.ticks(to, from))
+  length = to.distance - from.distance
+
+  // There's no time for even a millimeter. Past this test, adding the two ways can't overflow.
+  if out > spare * length - home { return station }
+  limit = from.distance + Int(spare * length / (out + home))
+  whole_meter = limit - limit % 1000
+  if whole_meter > from.distance {
+    Place { index, past: whole_meter - from.distance }
+  } else {
+    station
   }
 }
 

@@ -10,38 +10,64 @@ fn hike_until(sunset: Str) -> Hike {
   Hike { start: at("12:00"), sunset: at(sunset), margin: 30, pace }
 }
 
+fn station(index: Size) -> Place { Place { index, past: 0 } }
+fn meters_past(index: Size, meters: Size) -> Place { Place { index, past: meters * 1000 } }
+
+fn turn(place: Place, reach_at: Str, turn_by: Str, back_at: Str) -> Turnaround {
+  Turnaround { place, reach_at: at(reach_at), turn_by: at(turn_by), back_at: at(back_at) }
+}
+
 test "a point that leaves exactly the margin is safe, and a minute less isn't" {
   flat = every_kilometer([0, 0, 0, 0, 0])
   expect last_safe_turnaround(hike_until("14:00"), flat)
-    == Turnaround { index: 3, reach_at: at("12:45"), turn_by: at("12:45"), back_at: at("13:30") }
+    == turn(station(3), "12:45", "12:45", "13:30")
   expect last_safe_turnaround(hike_until("13:59"), flat)
-    == Turnaround { index: 2, reach_at: at("12:30"), turn_by: at("12:59"), back_at: at("13:00") }
+    == turn(meters_past(2, 966), "12:44", "12:44", "13:29")
 }
 
 test "a descent on the way out is a climb on the way home" {
   // Each kilometer takes 21 minutes down and 45 up. Doubling the way out would allow all three.
   canyon = every_kilometer([900, 600, 300, 0])
   expect last_safe_turnaround(hike_until("14:45"), canyon)
-    == Turnaround { index: 2, reach_at: at("12:42"), turn_by: at("12:45"), back_at: at("14:12") }
+    == turn(meters_past(2, 45), "12:42", "12:42", "14:15")
 }
 
 test "parts of a minute are rounded to the safe side" {
   // It takes 15.5 minutes out and 15.1 home.
   expect last_safe_turnaround(hike_until("14:00"), every_kilometer([0, 5]))
-    == Turnaround { index: 1, reach_at: at("12:15"), turn_by: at("13:14"), back_at: at("12:31") }
+    == turn(station(1), "12:15", "13:14", "12:31")
 }
 
-test "no point is safe when there's too little daylight, or the sun has already set" {
-  sunset = each("12:59", "12:30", "12:00", "11:00", "00:05")
+test "no point is safe when there's no daylight to spare, or the sun has already set" {
+  sunset = each("12:30", "12:00", "11:00", "00:05")
   expect last_safe_turnaround(hike_until(sunset), every_kilometer([0, 0])) is none
 }
 
+// Where a hiker turns around, on stations that are each a distance and an elevation in millimeters.
+fn place_on(stations: [(walking.Distance, walking.Elevation)], sunset: Str) -> Place? {
+  profile = stations.map(((distance, elevation)) => Station { distance, elevation })
+  last_safe_turnaround(hike_until(sunset), profile)?.place
+}
+
 test "the trailhead is never a turnaround" {
-  trailhead = Station { distance: 0, elevation: 0 }
-  far = Station { distance: 50_000_000, elevation: 0 }
-  expect last_safe_turnaround(hike_until("20:00"), []) is none
-  expect last_safe_turnaround(hike_until("20:00"), [trailhead]) is none
-  expect last_safe_turnaround(hike_until("20:00"), [trailhead, trailhead, far]) is none
+  expect place_on([], "20:00") is none
+  expect place_on([(0, 0)], "20:00") is none
+  expect place_on([(0, 0), (0, 0), (50_000_000, 0)], "12:30") is none
+  expect place_on([(0, 0), (0, 0), (50_000_000, 0)], "20:00") == meters_past(1, 15_000)
+}
+
+test "whole meters count from the trailhead, and a farther track point beats one" {
+  // There's time for 966.67 m.
+  expect place_on([(0, 0), (500_250, 0), (1_000_000, 0)], "12:59")
+    == Place { index: 1, past: 465_750 }
+  expect place_on([(0, 0), (966_500, 0), (1_000_000, 0)], "12:59") == station(1)
+  expect place_on([(0, 0), (966_700, 0), (1_000_000, 0)], "12:59") == meters_past(0, 966)
+}
+
+test "of several points at one distance, the last that's safe is the turnaround" {
+  cliff = 1_000_000
+  expect place_on([(0, 0), (cliff, 0), (cliff, 0), (cliff, 900_000), (2 * cliff, 900_000)], "14:00")
+    == station(2)
 }
 
 test "the largest margin, rates and leg don't overflow" {

@@ -1,17 +1,16 @@
 // Words the answer for the hiker.
 import ./gpx { Track, TrackPoint }
 import ./plan { Hike, Turnaround }
-import ./walking { Distance, Station, climb_to, descent_to }
+import ./trail
+import ./walking { Distance, Place, Station, climb_to, descent_to, is_on_trail, share_down }
 
 pub fn turnaround(hike: Hike, track: Track, profile: [Station], turn: Turnaround) -> Text {
-  distance = profile[turn.index].distance
-  var which = "track point {turn.index + 1} of {profile.size}"
-  if turn.index == profile.size - 1 { which += ", the trail's end" }
+  point = trail.point_at(track.points, profile, turn.place)
   daylight_left = hike.sunset.minute - turn.back_at.minute
-  (climb, descent) = meters_up_and_down(profile[..turn.index + 1])
+  (climb, descent) = meters_up_and_down(profile, turn.place)
   """
-    Turn around at  {place(track.points[turn.index])} ({which})
-    Distance        {kilometers(distance)} along the trail
+    Turn around at  {location(point)} ({which_point(turn.place, profile.size)})
+    Distance        {kilometers(turn.place.distance(profile))} along the trail
     Reach it at     {turn.reach_at}, after {climb} m up and {descent} m down
     Turn back by    {turn.turn_by} at the latest
     Back at         {turn.back_at} without a rest, {daylight_left} min before sunset
@@ -46,7 +45,17 @@ pub fn warnings(track: Track) -> List<Text> {
   messages
 }
 
-fn place(point: TrackPoint) -> Text {
+fn which_point(place: Place, points: Size) -> Text {
+  number = place.index + 1
+  if place.past > 0 {
+    return "between track points {number} and {number + 1} of {points}"
+  }
+
+  end = if number == points { ", the trail's end" } else { "" }
+  "track point {number} of {points}{end}"
+}
+
+fn location(point: TrackPoint) -> Text {
   position = "{degrees(point.position.latitude)}, {degrees(point.position.longitude)}"
   elevation = point.elevation else return position
   "{position}, elevation {meters(elevation)} m"
@@ -61,20 +70,30 @@ spec fn is_nearest_meter(whole: Int, millimeters: Int) -> Bool {
   -500 < whole * 1000 - millimeters <= 500
 }
 
-fn meters_up_and_down(stations: [Station]) -> (Int, Int) {
-  require not stations.is_empty()
+fn meters_up_and_down(stations: [Station], place: Place) -> (Int, Int) {
+  claim if is_on_trail(stations, place) {
+    rise = if place.past == 0 {
+      0
+    } else {
+      stations[place.index + 1].elevation - stations[place.index].elevation
+    }
 
-  claim is_nearest_meter(result.0, climb_to(stations, stations.size - 1))
-  claim is_nearest_meter(result.1, descent_to(stations, stations.size - 1))
+    up = climb_to(stations, place.index) + share_down(stations, place, max(rise, 0))
+    down = descent_to(stations, place.index) + share_down(stations, place, max(-rise, 0))
+    is_nearest_meter(result.0, up) and is_nearest_meter(result.1, down)
+  }
 
   var climb = 0, descent = 0
-  for at in 1..stations.size {
-    invariant climb == climb_to(stations, at - 1) and descent == descent_to(stations, at - 1)
+  for at in 0..place.index {
+    invariant climb == climb_to(stations, at) and descent == descent_to(stations, at)
 
-    rise = stations[at].elevation - stations[at - 1].elevation
+    rise = stations[at + 1].elevation - stations[at].elevation
     if rise > 0 { climb += rise } else { descent -= rise }
   }
 
+  (from, to) = place.leg(stations)
+  part = Int(place.share(stations, (to.elevation - from.elevation).abs()))
+  if to.elevation > from.elevation { climb += part } else { descent += part }
   (meters(climb), meters(descent))
 }
 

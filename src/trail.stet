@@ -1,7 +1,7 @@
 // Turns a track's points into the elevation profile that the walk is timed on.
 import ./gpx { Position, TrackPoint }
 import ./hills
-import ./walking { Distance, Elevation, Pace, Station }
+import ./walking { Distance, Elevation, Pace, Place, Station }
 
 const earth_radius_mm = 6_371_008_800.0
 
@@ -116,6 +116,40 @@ fn millimeters_between(a: Position, b: Position) -> F64 {
   // Rounding can take this just past 1 for points on opposite sides of the Earth.
   haversine = (north * north + narrowing * east * east).clamp(0.0, 1.0)
   2.0 * earth_radius_mm * haversine.sqrt().asin()
+}
+
+// The position and recorded elevation of a place, which may be between two track points.
+pub fn point_at(points: [TrackPoint], stations: [Station], place: Place) -> TrackPoint {
+  from = points[place.index]
+  if place.past == 0 { return from }
+  to = points[place.index + 1]
+  position = position_toward(from.position, to.position, F64(place.past))
+  (some(first), some(last)) = (from.elevation, to.elevation)
+    else return TrackPoint { position, elevation: none }
+  TrackPoint { position, elevation: first + Int(place.share(stations, last - first)) }
+}
+
+// Goes this far along the great circle. Setting out by the bearing works even for points on
+// opposite sides of the Earth, where every way is as short as any other.
+fn position_toward(from: Position, to: Position, millimeters: F64) -> Position {
+  (start, end) = (from.latitude.to_radians(), to.latitude.to_radians())
+  across = (to.longitude - from.longitude).to_radians()
+  bearing = (across.sin() * end.cos()).atan2(
+    start.cos() * end.sin() - start.sin() * end.cos() * across.cos()
+  )
+  angle = millimeters / earth_radius_mm
+
+  // On a sphere of radius 1, with z toward the North Pole and x toward the start's meridian.
+  northward = angle.sin() * bearing.cos()
+  x = angle.cos() * start.cos() - northward * start.sin()
+  y = angle.sin() * bearing.sin()
+  z = angle.cos() * start.sin() + northward * start.cos()
+  var longitude = from.longitude + y.atan2(x).to_degrees()
+  if longitude.abs() > 180.0 {
+    longitude -= if longitude > 0.0 { 360.0 } else { -360.0 }
+  }
+
+  Position { latitude: z.atan2(x.hypot(y)).to_degrees(), longitude }
 }
 
 spec fn are_missing(points: [TrackPoint], from: Int, to: Int) -> Bool {

@@ -37,6 +37,42 @@ test "a leg anywhere on the globe spans the chord between its ends" (a: Position
   expect (2.0 * (angle / 2.0).sin() - chord).abs() < 1e-12
 }
 
+type Percent = Int where 0 <= it <= 100
+
+// Only a place on the shortest line is no farther from the two ends than they are from each other.
+fn is_on_the_way(a: Position, b: Position, percent: Percent) -> Bool {
+  whole = millimeters_between(a, b)
+  done = whole * F64(percent) / 100.0
+  between = position_toward(a, b, done)
+
+  // The haversine is only good to some decimeters near the far side of the Earth.
+  slack = if whole > 2e10 { 500.0 } else { 0.1 }
+  (millimeters_between(a, between) - done).abs() < slack
+    and (millimeters_between(between, b) - (whole - done)).abs() < slack
+}
+
+test "a place between any two points is on the shortest line" (
+  a: Position,
+  b: Position,
+  percent: Percent,
+) {
+  expect is_on_the_way(a, b, percent)
+}
+
+test "that holds at the poles, on the date line and between opposite sides of the Earth" {
+  a = Position {
+    latitude: each(-90.0, -30.0, 0.0, 89.99, 90.0),
+    longitude: each(-180.0, 0.0, 180.0),
+  }
+
+  b = Position {
+    latitude: each(-90.0, 0.0, 30.0, 89.99, 90.0),
+    longitude: each(-179.9, 0.0, 180.0),
+  }
+
+  expect is_on_the_way(a, b, each(0, 1, 50, 100))
+}
+
 test "distance is measured along the trail, even where it doubles back" {
   stations = profile([east(0, 0), east(2, 0), east(2, 0), east(1, 0)], 10_000)
   expect stations.map(station => station.distance) == [0, 222_391, 222_391, 333_586]

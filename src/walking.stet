@@ -1,5 +1,5 @@
-// How long walking takes. The arithmetic is in whole numbers and never rounds, so no error builds
-// up over a long track.
+// How long walking takes. The arithmetic is in whole numbers, and only the last part of a leg is
+// ever rounded, so no error builds up over a long track.
 
 // Millimeters from the trailhead, as measured on a map.
 pub type Distance = Int where it >= 0
@@ -7,8 +7,54 @@ pub type Distance = Int where it >= 0
 // Millimeters above sea level. The range covers all the land on Earth.
 pub type Elevation = Int where -1_000_000 <= it <= 10_000_000
 
-// A place on the trail's elevation profile.
+// A track point, as it lies on the trail's elevation profile.
 pub data Station { distance: Distance, elevation: Elevation }
+
+// A station, or a place that's `past` millimeters along the leg from it to the next one.
+pub data Place { index: Size, past: Distance }
+
+pub spec fn is_on_trail(profile: [Station], place: Place) -> Bool {
+  place.index < profile.size and (place.past == 0 or place.past < leg_length(profile, place.index))
+}
+
+spec fn leg_length(profile: [Station], index: Int) -> Int {
+  if 0 <= index < profile.size - 1 {
+    profile[index + 1].distance - profile[index].distance
+  } else {
+    0
+  }
+}
+
+pub fn Place.distance(self, profile: [Station]) -> Distance { profile[@index].distance + @past }
+
+// A leg is an even slope, so its height and its time are spread evenly along it. This is how much
+// of such an amount lies before the place, rounded down.
+pub spec fn share_down(profile: [Station], place: Place, amount: Int) -> Int {
+  length = leg_length(profile, place.index)
+  if length > 0 { (amount * place.past).floor_div(length) } else { 0 }
+}
+
+pub spec fn share_up(profile: [Station], place: Place, amount: Int) -> Int {
+  -share_down(profile, place, -amount)
+}
+
+// The stations on either side of a place. For a station, both are that station.
+pub fn Place.leg(self, profile: [Station]) -> (Station, Station) {
+  (profile[@index], profile[if @past == 0 { @index } else { @index + 1 }])
+}
+
+// The part of an amount for the whole leg that lies before this place, rounded down.
+pub fn Place.share(self, profile: [Station], amount: i128) -> i128 {
+  claim if is_on_trail(profile, self) { result == share_down(profile, self, amount) }
+
+  if @past == 0 { return 0 }
+  (from, to) = @leg(profile)
+  (amount * @past).floor_div(to.distance - from.distance)
+}
+
+pub fn Place.share_rounded_up(self, profile: [Station], amount: i128) -> i128 {
+  -@share(profile, -amount)
+}
 
 // The millimeters that a hiker goes up in all, between the trailhead and a station.
 pub spec fn climb_to(profile: [Station], index: Int) -> Int {

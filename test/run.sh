@@ -23,11 +23,11 @@ expect_text() {
   grep -qF -- "$2" "$1" || { echo "expected '$2' in $1, but got: $(cat "$1")"; exit 1; }
 }
 
-# Eight hours at 5 km/h are 20 km each way, which is 179,864 steps of 111.195 mm.
+# Eight hours at 5 km/h are 20 km each way, which is just over 179,864 steps of 111.195 mm.
 run 0 long.gpx 16:30 > out
-expect_text out 'track point 179865 of 1000000'
-expect_text out '19.999 km along the trail'
-expect_text out '11:59, after 0 m up and 0 m down'
+expect_text out 'between track points 179865 and 179866 of 1000000'
+expect_text out '20.000 km along the trail'
+expect_text out '12:00, after 0 m up and 0 m down'
 
 run 1 long.gpx 08:30 > out
 expect_text out 'No safe turnaround'
