@@ -209,6 +209,22 @@ test "a leg crosses the date line the short way, and may have no elevation" with
   })
 }
 
+test "a point less than a meter out is no turnaround" with scenarios {
+  with_tool(() => {
+    reason = "a start at 16:14 leaves no time to walk, with sunset at 16:45 and a margin of 30 min"
+    expect run_on(["46 8 10", "46.000001 8 10", "47 8 10"], "--start 16:14 --pace 600")
+      == CommandResult { exit_code: 1, stdout: "No safe turnaround: {reason}.\n" }
+  })
+}
+
+test "a track under a meter long is refused" with scenarios {
+  with_tool(() => {
+    expect run_on(["46 8 10", "46.0000089 8 10"])
+      == refusal("t.gpx: its track never leaves the first point")
+    expect run_on(["46 8 10", "46.00000899 8 10"]).stdout.contains("0.001 km along the trail")
+  })
+}
+
 // Runs the tool on twenty humps of 9 m, over 8.9 km.
 fn run_on_humps(arguments: Str) -> CommandResult {
   points = List.filled_by(41, at => "{decimal(46_000 + 2 * at, 3)} 8 {1000 + at % 2 * 9}")
