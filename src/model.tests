@@ -104,7 +104,7 @@ fn levels(heights: [Int], min_hill: Int) -> List<Int> {
 
 // Returns why the track can't be timed, or none if it can.
 pub fn flaw(fixes: [Fix], request: Request) -> Text? {
-  if distance_to(fixes, fixes.size - 1) == 0 { return "its track never leaves the first point" }
+  if distance_to(fixes, fixes.size - 1) < 1000 { return "its track never leaves the first point" }
   heights = fixes.filter_map(fix => fix.elevation)
   if heights.is_empty() {
     return "its track has no elevations, so the hills can't be timed"
@@ -168,7 +168,7 @@ fn Way.home(self, request: Request) -> Int { time_to_walk(@spots.reversed(), req
 fn farthest_safe_stop(spots: [Spot], request: Request) -> Stop? {
   var stops = List<Stop>()
   for point, spot in spots {
-    if spot.distance > 0 { stops.push(Stop { point, past: 0 }) }
+    if spot.distance >= 1000 { stops.push(Stop { point, past: 0 }) }
     next = spots.get(point + 1) else break
     for meter in spot.distance / 1000 + 1..next.distance.ceil_div(1000) {
       stops.push(Stop { point, past: meter * 1000 - spot.distance })
@@ -238,13 +238,7 @@ pub fn answer(fixes: [Fix], request: Request) -> (u8, Text) {
     return (0, lines)
   }
 
-  nearest = spots.filter(spot => spot.distance > 0)[0]
-  reason = if request.start >= deadline {
-    "a start at {clock(request.start)} leaves no time to walk"
-  } else {
-    "even the first track point, {kilometers(nearest.distance)} out, is too far"
-  }
-
+  reason = "a start at {clock(request.start)} leaves no time to walk"
   limits = "sunset at {clock(request.sunset)} and a margin of {request.margin} min"
   (1, "No safe turnaround: {reason}, with {limits}.\n")
 }

@@ -92,10 +92,10 @@ spec fn is_station_or_whole_meter(profile: [Station], place: Place) -> Bool {
   is_on_trail(profile, place) and (place.past == 0 or distance_to(profile, place) % 1000 == 0)
 }
 
-// Standing still at the trailhead isn't a hike, however many points were recorded there.
+// Less than a meter isn't a hike, however many points were recorded there.
 spec fn is_safe_turnaround(hike: Hike, profile: [Station], place: Place) -> Bool {
   is_station_or_whole_meter(profile, place)
-    and distance_to(profile, place) > 0
+    and distance_to(profile, place) >= 1000
     and keeps_margin(hike, homecoming(hike, profile, place))
 }
 

@@ -18,9 +18,10 @@ pub table TrailError | message: Str {
 
 // Returns a station for each point, with missing elevations filled in and the jitter taken out.
 pub fn profile(points: [TrackPoint], min_hill: hills.Height) -> List<Station> {
-  // A track is refused only if it has no length or no elevations.
+  // A track is refused only if it's under a meter long or has no elevations.
   claim fails
-    == (rounded_distance(points, points.size - 1) == 0 or are_missing(points, 0, points.size))
+    == ((rounded_distance(points, points.size - 1) is some(length) and length < 1000)
+      or are_missing(points, 0, points.size))
 
   claim if succeeds { result.size == points.size and result[0].distance == 0 }
   claim if succeeds {
