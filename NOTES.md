@@ -22,7 +22,7 @@
 1. If I turn around where and when it says, even between points, I'm back with my whole margin left
    before sunset.
 2. It doesn't turn me back early: no track point or whole meter beyond the turnaround is safe. It
-   says that none is safe exactly when none beyond the trailhead is.
+   says that none is safe exactly when none that's at least 1 m out is.
 3. My way home is timed by itself: what I went down, I have to climb.
 4. Jitter in the recorded elevation doesn't add up to hills.
 5. A real hill counts, from its foot to its top.
@@ -33,11 +33,12 @@
 - The walk starts at the file's first track point. All tracks and segments are walked in the file's
   order, and the gaps between them are crossed in straight lines, with a warning.
 - Route points (`<rtept>`) aren't track points, so a file that has only those is refused. So is one
-  whose track never leaves its first point.
+  whose track is under 1 m long, which is told that it never leaves its first point.
 - Distance is measured as on a map, on a sphere, which is within about 0.6% of the Earth's true
   shape. Positions aren't smoothed, so a recording that wanders makes the trail longer.
 - A single bad reading that's off by a whole hill counts as a hill, which turns the hiker back early.
 - A point that leaves exactly the margin is safe.
+- When there's no turnaround, the reason given is always that the start leaves no time to walk.
 - At the same distance, a safe track point wins over a whole meter, and the last of several safe
   track points wins.
 - Between two points on exactly opposite sides of the Earth, any of the shortest lines may be used.

@@ -29,7 +29,7 @@ It exits with 0 if it found a point, 1 if it says that none is safe, 2 for a bad
 
 ## Where it turns you around
 The turnaround is the farthest safe place among the track points and the whole meters of distance
-from the trailhead.
+from the trailhead. It's at least 1 m out, and a shorter track is refused.
 
 The ground between two points is taken as an even slope, even across a gap between segments. Part of
 a leg is timed by the filtered heights at its ends, and counts toward the meters up and down. Its
@@ -58,7 +58,7 @@ don't rule out a crash.
   to a millimeter. They start at 0 and never fall.
 - Its elevations are the filter's levels of the recorded ones, at your `--min-hill`, with the missing
   ones filled in as described above.
-- Making it fails exactly when the track has no length or no elevations.
+- Making it fails exactly when the track is under 1 m long or has no elevations.
 
 The length of one leg on the globe is only tested. That it isn't negative is checked at run time for
 every leg, and that's why distances never fall.
@@ -77,11 +77,12 @@ hills, and real humps that are lower aren't timed at all.
   than that comes out level.
 
 **The turnaround,** on that profile and at the pace given:
-- The chosen place is a track point or a whole meter of the trail. It gets you back with the whole
-  margin, even if you wait there until the time to turn back. That time is the last minute that does.
+- The chosen place is a track point or a whole meter of the trail, at least 1 m out. It gets you back
+  with the whole margin, even if you wait there until the time to turn back. That time is the last
+  minute that does.
 - On the way home, what you went down is timed as a climb, and what you climbed as a descent.
-- No track point or whole meter beyond it is safe, and none is chosen only if none beyond the
-  trailhead is safe.
+- No track point or whole meter beyond it is safe, and none is chosen only if none that's at least
+  1 m out is safe.
 - The time to reach it is rounded down, and the time back is rounded up, by less than a minute.
 
 **The command** hands each step the result of the one before, along with your options as they were

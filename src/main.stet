@@ -90,10 +90,8 @@ fn main() -> u8 {
       }
   }
 
-  claim before report.no_turnaround(hike, profile) {
-    any plan.last_safe_turnaround(asked, stations) returned choice {
-      asked == hike and stations == profile and choice is none
-    }
+  claim before report.no_turnaround(hike) {
+    any plan.last_safe_turnaround(asked, _) returned choice { asked == hike and choice is none }
   }
 
   claim if result == found {
@@ -102,7 +100,7 @@ fn main() -> u8 {
 
   claim if result == none_is_safe {
     plan.last_safe_turnaround returned none
-      and any report.no_turnaround(_, _) returned answer { io.printed() == answer.bytes }
+      and any report.no_turnaround(_) returned answer { io.printed() == answer.bytes }
   }
 
   options = cli.read<Options>("turnaround") catch e { return cli.report(e) }
@@ -125,7 +123,7 @@ fn main() -> u8 {
 
   (answer, exit_code) = match plan.last_safe_turnaround(hike, profile) {
     some(turn) => (report.turnaround(hike, track, profile, turn), found)
-    none => (report.no_turnaround(hike, profile), none_is_safe)
+    none => (report.no_turnaround(hike), none_is_safe)
   }
 
   io.write_stdout(answer) catch e { return complain(output_lost, "the answer was lost: {e}") }

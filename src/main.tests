@@ -46,10 +46,10 @@ test "it prints the point, its distance and the times" with scenarios {
 
 test "it says so when no point is safe" with scenarios {
   with_tool(() => {
-    too_far = "even the first track point, 1.000 km out, is too far, with sunset at 14:00"
+    too_slow = "a start at 13:00 leaves no time to walk, with sunset at 14:00"
     expect run("canyon.gpx --sunset 14:00 --pace 20000") == CommandResult {
       exit_code: 1,
-      stdout: "No safe turnaround: {too_far} and a margin of 30 min.\n",
+      stdout: "No safe turnaround: {too_slow} and a margin of 30 min.\n",
     }
 
     too_late = "a start at 17:00 leaves no time to walk, with sunset at 16:30"

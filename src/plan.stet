@@ -139,7 +139,7 @@ pub fn last_safe_turnaround(hike: Hike, profile: [Station]) -> Turnaround? {
   trips = trips_within(deadline - start, hike.pace, profile)
   trip = try trips.last()
   place = farthest_from(trips.size - 1, deadline - start - trip.out - trip.home, hike.pace, profile)
-  if place.distance(profile) == 0 { return none }
+  if place.distance(profile) < walking.shortest_hike { return none }
   (from, to) = place.leg(profile)
   (out, home) = (hike.pace.ticks(from, to), hike.pace.ticks(to, from))
   proof shares_add_up(profile, place, out, home)

@@ -56,6 +56,12 @@ test "the trailhead is never a turnaround" {
   expect place_on([(0, 0), (0, 0), (50_000_000, 0)], "20:00") == meters_past(1, 15_000)
 }
 
+test "a turnaround is at least a meter out" {
+  // The wall stops the hiker at its foot.
+  expect place_on([(0, 0), (999, 0), (999, 9_000_000), (5000, 0)], "14:00") is none
+  expect place_on([(0, 0), (1000, 0), (1000, 9_000_000), (5000, 0)], "14:00") == station(1)
+}
+
 test "whole meters count from the trailhead, and a farther track point beats one" {
   // There's time for 966.67 m.
   expect place_on([(0, 0), (500_250, 0), (1_000_000, 0)], "12:59")

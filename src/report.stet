@@ -18,15 +18,8 @@ pub fn turnaround(hike: Hike, track: Track, profile: [Station], turn: Turnaround
     """
 }
 
-pub fn no_turnaround(hike: Hike, profile: [Station]) -> Text {
-  nearest = profile.first_where(station => station.distance > 0)
-    else panic("a track with no length is refused")
-  reason = if hike.sunset.minute - hike.start.minute <= hike.margin {
-    "a start at {hike.start} leaves no time to walk"
-  } else {
-    "even the first track point, {kilometers(nearest.distance)} out, is too far"
-  }
-
+pub fn no_turnaround(hike: Hike) -> Text {
+  reason = "a start at {hike.start} leaves no time to walk"
   "No safe turnaround: {reason}, with sunset at {hike.sunset} and a margin of {hike.margin} min.\n"
 }
 

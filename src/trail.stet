@@ -48,7 +48,7 @@ pub fn profile(points: [TrackPoint], min_hill: hills.Height) -> List<Station> {
 
   if points.is_empty() { fail TrailError.no_points }
   distances = distances_along(points)
-  if distances.last() == 0 { fail TrailError.no_length }
+  if distances[points.size - 1] < walking.shortest_hike { fail TrailError.no_length }
   levels = hills.without_jitter(filled_elevations(points, distances), min_hill)
   List.filled_by(points.size, at => Station { distance: distances[at], elevation: levels[at] })
 }

@@ -4,6 +4,9 @@
 // Millimeters from the trailhead, as measured on a map.
 pub type Distance = Int where it >= 0
 
+// Anything shorter isn't a hike, and would be printed as 0.000 km.
+pub const shortest_hike: Distance = 1000
+
 // Millimeters above sea level. The range covers all the land on Earth.
 pub type Elevation = Int where -1_000_000 <= it <= 10_000_000
 
