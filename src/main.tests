@@ -239,6 +239,32 @@ test "humps that count are timed as far as the turnaround" with scenarios {
   })
 }
 
+fn low_hills_warning(minutes: Int) -> Text {
+  "turnaround: warning: ups and downs under 10 m would add {minutes} min if they're real: "
+    + "lower --min-hill for a clean route, or raise it for a noisy recording\n"
+}
+
+test "humps that were leveled get a warning, unless the hiker chose the smallest hill"
+    with scenarios {
+  with_tool(() => {
+    place = "46.07307, 8.00000, elevation 1005 m (between track points 37 and 38 of 41)"
+    stdout = out_of_daylight(place, "8.125", "14:37", 0, 0)
+    expect run_on_humps("") == CommandResult { stdout, stderr: low_hills_warning(40) }
+    expect run_on_humps("--min-hill 10") == CommandResult { stdout }
+  })
+}
+
+test "the warning starts at hills of 3 m that add exactly 10 minutes" with scenarios {
+  with_tool(() => {
+    hump = ["46 8 100", "46.001 8 105", "46.002 8 100"]
+    expect run_on(hump, "--climb 60 --descent 39.999").stderr == ""
+    expect run_on(hump, "--climb 60 --descent 40").stderr == low_hills_warning(10)
+    expect run_on(hump, "--climb 60 --descent 40.001").stderr == low_hills_warning(11)
+    expect run_on(["46 8 100", "46.001 8 103"], "--climb 998").stderr == low_hills_warning(30)
+    expect run_on(["46 8 100", "46.001 8 102.999"], "--climb 998").stderr == ""
+  })
+}
+
 // In meters.
 data Waymark { along: F64, height: F64 }
 
