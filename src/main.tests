@@ -411,14 +411,16 @@ fn as_gpx(fixes: [Fix]) -> Text {
 
 // The daylight usually runs out partway, and often within a minute of some point's round trip.
 fn request_for(fixes: [Fix], edit rng: random.Rng) -> Request {
+  // A short track's low hills only add up to minutes for a very slow climber.
+  slowness = [1, 1, 10][rng.below(3)]
   var request = Request {
     start: rng.below(16 * 60),
     sunset: 0,
     margin: rng.below(60),
     pace: 1 + rng.below(25_000),
-    climb: if rng.below(6) == 0 { 0 } else { rng.below(20_000) },
+    climb: if rng.below(6) == 0 { 0 } else { rng.below(20_000 * slowness) },
     descent: if rng.below(6) == 0 { 0 } else { rng.below(10_000) },
-    min_hill: [1, 4, 10, 10, 25][rng.below(5)],
+    min_hill: if rng.below(2) == 0 { none } else { [1, 4, 10, 25][rng.below(4)] },
   }
 
   if model.flaw(fixes, request) is not none { return request }
@@ -432,14 +434,14 @@ fn request_for(fixes: [Fix], edit rng: random.Rng) -> Request {
 fn as_options(request: Request) -> Text {
   times = "--start {model.clock(request.start)} --sunset {model.clock(request.sunset)}"
   slopes = "--climb {decimal(request.climb, 3)} --descent {decimal(request.descent, 3)}"
-  hill = if request.min_hill == 10 { "" } else { " --min-hill {request.min_hill}" }
+  hill = if request.min_hill is some(meters) { " --min-hill {meters}" } else { "" }
   "{times} --margin {request.margin} --pace {decimal(request.pace, 3)} {slopes}{hill}"
 }
 
 fn expected_result(fixes: [Fix], request: Request) -> CommandResult {
   if model.flaw(fixes, request) is some(reason) { return refusal("a.gpx: {reason}") }
   (exit_code, stdout) = model.answer(fixes, request)
-  CommandResult { exit_code, stdout, stderr: model.warnings(fixes) }
+  CommandResult { exit_code, stdout, stderr: model.warnings(fixes, request) }
 }
 
 test "all that's printed for a wandering, noisy track matches the model" (seed: u64)

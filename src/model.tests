@@ -13,7 +13,7 @@ pub data Request {
   pace: Int,
   climb: Int,
   descent: Int,
-  min_hill: Int,
+  min_hill: Int?,
 }
 
 pub data Spot { distance: Int, level: Int }
@@ -115,10 +115,10 @@ pub fn flaw(fixes: [Fix], request: Request) -> Text? {
     + "(if it really is level, give --climb 0 --descent 0)"
 }
 
-pub fn survey(fixes: [Fix], min_hill: Int) -> List<Spot> {
+pub fn survey(fixes: [Fix], min_hill: Int?) -> List<Spot> {
   distances = List.filled_by(fixes.size, at => distance_to(fixes, at))
   heights = List.filled_by(fixes.size, at => height_at(fixes, distances, at))
-  leveled = levels(heights, min_hill * 1000)
+  leveled = levels(heights, (min_hill else 10) * 1000)
   List.filled_by(fixes.size, at => Spot { distance: distances[at], level: leveled[at] })
 }
 
@@ -164,7 +164,7 @@ fn way_to(spots: [Spot], stop: Stop) -> Way {
 fn Way.out(self, request: Request) -> Int { time_to_walk(@spots, request) }
 fn Way.home(self, request: Request) -> Int { time_to_walk(@spots.reversed(), request) }
 
-// Tries every track point and every whole meter, from the trail's end back to its start.
+// Lists every track point and whole meter. Going farther is never quicker, so the safe ones are first.
 fn farthest_safe_stop(spots: [Spot], request: Request) -> Stop? {
   var stops = List<Stop>()
   for point, spot in spots {
@@ -176,10 +176,12 @@ fn farthest_safe_stop(spots: [Spot], request: Request) -> Stop? {
   }
 
   daylight = request.sunset - request.margin - request.start
-  stops.last_where(stop => {
+  safe = stops.partition_point(stop => {
     way = way_to(spots, stop)
     way.out(request) + way.home(request) <= daylight * minute * way.scale
   })
+
+  stops[..safe].last()
 }
 
 fn degrees(radians: F64) -> Text {
@@ -243,7 +245,18 @@ pub fn answer(fixes: [Fix], request: Request) -> (u8, Text) {
   (1, "No safe turnaround: {reason}, with {limits}.\n")
 }
 
-pub fn warnings(fixes: [Fix]) -> Text {
+// How much longer the walk to the turnaround and back is with hills from 3 m, if that's worth a
+// word.
+fn minutes_leveled(fixes: [Fix], request: Request) -> Int? {
+  if request.min_hill is not none { return none }
+  spots = survey(fixes, none)
+  stop = try farthest_safe_stop(spots, request)
+  (told, real) = (way_to(spots, stop), way_to(survey(fixes, 3), stop))
+  longer = real.out(request) + real.home(request) - told.out(request) - told.home(request)
+  if longer >= 10 * minute * told.scale { longer.ceil_div(minute * told.scale) } else { none }
+}
+
+pub fn warnings(fixes: [Fix], request: Request) -> Text {
   var lines = List<Text>()
   missing = fixes.count(fix => fix.elevation is none)
   if missing > 0 {
@@ -253,6 +266,11 @@ pub fn warnings(fixes: [Fix]) -> Text {
   segments = 1 + fixes[1..].count(fix => fix.starts_segment)
   if segments > 1 {
     lines.push("the track has {segments} segments, which were joined by straight lines")
+  }
+
+  if minutes_leveled(fixes, request) is some(minutes) {
+    advice = "lower --min-hill for a clean route, or raise it for a noisy recording"
+    lines.push("ups and downs under 10 m would add {minutes} min if they're real: {advice}")
   }
 
   lines.map(line => "turnaround: warning: {line}\n").join("")
