@@ -1,12 +1,6 @@
 # Notes
 
 ## Open questions
-- **Is one height enough to tell jitter from a hill?** The spec doesn't say how small a real hill can
-  be. It's 10 m unless the hiker says otherwise, and that can be wrong either way, with no warning.
-  On 8 km of clean 9 m humps, a hiker who's told 30 min before sunset is back 49 min after it. On
-  level ground with a reading every meter, each off by a random 2 m or so, it finds 254 m of climb
-  and turns back at 5.5 km in place of 8.1. The alternative is to look at a hill's length too, or to
-  warn when much was leveled.
 - **Should a suspiciously long leg get a warning?** Points that were cut out of a file can't always
   be noticed, and the straight line that's left can miss a hill. A gap between segments does get
   one, but is then walked too, even if that's because the same track is in the file twice.
@@ -28,6 +22,8 @@
 5. A real hill counts, from its foot to its top.
 6. Only my track counts, never a waypoint or an extension, and a damaged file is refused instead of
    being read in part.
+7. Unless I chose the smallest hill, I'm warned whenever counting hills from 3 m would add 10 minutes
+   or more to the walk that I was given.
 
 ## Other rules
 - The walk starts at the file's first track point. All tracks and segments are walked in the file's

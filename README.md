@@ -41,6 +41,11 @@ A rise or fall of at least `--min-hill` counts from its foot to its top, however
 Smaller ups and downs are leveled, so lower the option for clean data on rolling ground, and raise it
 for a noisy recording.
 
+A file can't show whether low humps are real. So if you give no `--min-hill`, the walk to the
+turnaround and back is also timed as `--min-hill 3` would time it. If that's at least 10 minutes
+longer, a warning gives the difference, rounded up. It changes neither the answer nor the exit code.
+Giving any `--min-hill`, even 10, turns it off.
+
 An elevation is missing if it's left out, empty, `NaN` in any letter case, -9999 or -32768. It's
 filled in on an even slope between its neighbors, or from the nearest one at either end of the
 track, and you get a warning. A track with no elevations at all is refused.
@@ -85,9 +90,14 @@ hills, and real humps that are lower aren't timed at all.
   1 m out is safe.
 - The time to reach it is rounded down, and the time back is rounded up, by less than a minute.
 
+**The warning of low hills:** if there's a turnaround and you gave no `--min-hill`, the same walk is
+timed on the profile at 3 m. The warning is issued if that's at least 10 minutes longer, and its
+number is the exact difference, rounded up.
+
 **The command** hands each step the result of the one before, along with your options as they were
-read. If it exits with 0, other than for `--help`, it has printed the report on the chosen point. If
-it exits with 1, no point was safe, and it has printed the report of that.
+read. It plans no hike on a track whose elevations are all 0, unless `--climb` and `--descent` are
+both 0. If it exits with 0, other than for `--help`, it has printed the report on the chosen place.
+If it exits with 1, no place was safe, and it has printed the report of that.
 
 **Only tested:**
 - Reading the options and the GPX file, and so leaving out waypoints and extensions, and refusing
@@ -99,7 +109,7 @@ it exits with 1, no point was safe, and it has printed the report of that.
 - The words and numbers in the reports and warnings, including the position and elevation between
   two points. Adding up the climb and descent is proved, but not that it's done as far as the right
   place.
-- That a good file gets an answer at all.
+- That a good file gets an answer at all, and that a warning is printed only when it's due.
 
 For those, all that the command prints is compared with a slow model, on drawn tracks that wander,
 stand still, jitter and lack elevations. It's also run on a track of a million points.

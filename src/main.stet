@@ -16,16 +16,19 @@ const output_lost: u8 = 3
 type LevelRate = Minutes where it > 0, "must be more than 0"
 type HillMeters = Int where 1 <= it <= 11_000  // No two elevations are further apart.
 
+const default_min_hill: HillMeters = 10
+const doubtful_min_hill: HillMeters = 3  // From here to the default, it could be a hill or jitter.
+
 // Finds the farthest point of a GPX track where you can turn around and be back before sunset.
 data Options {
   file: cli.File,
-  start: ClockTime,           // when you set out
-  sunset: ClockTime,          // when the sun sets, on the same day
-  margin: plan.Margin,        // minutes to have left before sunset
-  pace: LevelRate,            // minutes per kilometer on level ground
-  climb: Rate,                // minutes added per 100 meters of climb
-  descent: Rate,              // minutes added per 100 meters of descent
-  min_hill: HillMeters = 10,  // a smaller rise or fall than this is jitter
+  start: ClockTime,       // when you set out
+  sunset: ClockTime,      // when the sun sets, on the same day
+  margin: plan.Margin,    // minutes to have left before sunset
+  pace: LevelRate,        // minutes per kilometer on level ground
+  climb: Rate,            // minutes added per 100 meters of climb
+  descent: Rate,          // minutes added per 100 meters of descent
+  min_hill: HillMeters?,  // a smaller rise or fall than this is jitter (10 by default)
 }
 
 Options is cli.Cli {
@@ -47,6 +50,8 @@ fn complain(exit_code: u8, message: Str) -> u8 {
   io.report(exit_code, "turnaround: {system.unquoted_line(message)}")
 }
 
+fn warn(message: Str) { io.print_error("turnaround: warning: {message}") }
+
 spec fn is_as_asked(hike: plan.Hike, options: Options) -> Bool {
   hike.start == options.start
     and hike.sunset == options.sunset
@@ -57,22 +62,22 @@ spec fn is_as_asked(hike: plan.Hike, options: Options) -> Bool {
 }
 
 fn main() -> u8 {
-  // The profile is made from the whole track, at the hiker's smallest hill.
+  // Each profile is made from the whole track.
   claim before gpx.read(file) {
     any io.read(_, _) returned contents { contents == file }
   }
 
-  claim before trail.profile(points, min_hill) {
-    (any gpx.read(_) returned track { identical(track.points, points) })
-      and any cli.read<Options>(_, _, _, _, _) returned options {
-        min_hill == options.min_hill * 1000
-      }
+  claim before trail.profile(points, _) {
+    any gpx.read(_) returned track { identical(track.points, points) }
   }
 
-  // The turnaround is chosen on that profile, with the hiker's own times and pace.
+  // The turnaround is chosen with the hiker's own times, pace and smallest hill.
   claim before plan.last_safe_turnaround(hike, profile) {
-    (any trail.profile(_, _) returned stations { stations == profile })
-      and any cli.read<Options>(_, _, _, _, _) returned options { is_as_asked(hike, options) }
+    any cli.read<Options>(_, _, _, _, _) returned options {
+      is_as_asked(hike, options) and any trail.profile(_, min_hill) returned stations {
+        stations == profile and min_hill == (options.min_hill else 10) * 1000
+      }
+    }
   }
 
   // Unless hills take no time, a hike is only planned on a track that has a height other than 0.
@@ -80,6 +85,25 @@ fn main() -> u8 {
     (hike.pace.climb == 0 and hike.pace.descent == 0) or any gpx.read(_) returned track {
       any point in track.points { point.elevation is some(height) and height != 0 }
     }
+  }
+
+  // Unless the hiker chose the smallest hill, the same walk is timed again with hills from 3 m.
+  claim if result == found {
+    any cli.read<Options>(_, _, _, _, _) returned options {
+      (options.min_hill is none) == (plan.minutes_leveled called)
+    }
+  }
+
+  claim before plan.minutes_leveled(pace, profile, finer, place) {
+    (any trail.profile(_, min_hill) returned stations { stations == finer and min_hill == 3000 })
+      and any plan.last_safe_turnaround(hike, stations) returned choice {
+        hike.pace == pace and stations == profile and choice?.place == place
+      }
+  }
+
+  // If that's much longer, they're warned.
+  claim after plan.minutes_leveled(_, _, _, _) returned some(minutes) {
+    any report.low_hills(_, said) returned warning { said == minutes and warn(warning) called }
   }
 
   // The answer is worded from that choice, and the exit code agrees with it.
@@ -110,7 +134,7 @@ fn main() -> u8 {
     return complain(bad_input, "{name}:{e.line}:{e.column}: {e.message}")
   }
 
-  profile = trail.profile(track.points, options.min_hill * 1000) catch e {
+  profile = trail.profile(track.points, (options.min_hill else default_min_hill) * 1000) catch e {
     return complain(bad_input, "{name}: {e.message}")
   }
 
@@ -119,9 +143,20 @@ fn main() -> u8 {
     return complain(bad_input, "{name}: {e.message}")
   }
 
-  for warning in report.warnings(track) { io.print_error("turnaround: warning: {warning}") }
+  for warning in report.warnings(track) { warn(warning) }
 
-  (answer, exit_code) = match plan.last_safe_turnaround(hike, profile) {
+  choice = plan.last_safe_turnaround(hike, profile)
+  if choice is some(turn) and options.min_hill is none {
+    finer = trail.profile(track.points, doubtful_min_hill * 1000) catch _ {
+      panic("whether a track is refused doesn't depend on the smallest hill")
+    }
+
+    if plan.minutes_leveled(hike.pace, profile, finer, turn.place) is some(minutes) {
+      warn(report.low_hills(default_min_hill, minutes))
+    }
+  }
+
+  (answer, exit_code) = match choice {
     some(turn) => (report.turnaround(hike, track, profile, turn), found)
     none => (report.no_turnaround(hike), none_is_safe)
   }

@@ -265,6 +265,27 @@ test "the warning starts at hills of 3 m that add exactly 10 minutes" with scena
   })
 }
 
+test "only the humps before the turnaround count, and the warning comes last" with scenarios {
+  with_tool(() => {
+    level_at_first = ["46 8 100", "46.1 8 100", "46.101 8 109", "46.102 8 100"]
+    expect run_on(level_at_first, "--climb 1000").stderr == ""
+    expect run_on_humps("--start 16:15").stderr == ""
+
+    // Half of this leg's 8 m lies before the turnaround, at 8.125 km.
+    missing = "turnaround: warning: no elevation at 1 of 3 points, so hills may be missed\n"
+    expect run_on(["0 8 100", "0.14614 8 108", "0.2 8 NaN"], "--climb 497").stderr
+      == missing + low_hills_warning(20)
+  })
+}
+
+test "the slowest climber that the options allow gets the warning too" with scenarios {
+  with_tool(() => {
+    actual = run_on_humps("--climb 9223372036854775 --descent 9223372036854775")
+    expect actual.exit_code == 0
+    expect actual.stderr == low_hills_warning(60_655_477_506_445_023)
+  })
+}
+
 // In meters.
 data Waymark { along: F64, height: F64 }
 

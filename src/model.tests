@@ -164,7 +164,8 @@ fn way_to(spots: [Spot], stop: Stop) -> Way {
 fn Way.out(self, request: Request) -> Int { time_to_walk(@spots, request) }
 fn Way.home(self, request: Request) -> Int { time_to_walk(@spots.reversed(), request) }
 
-// Lists every track point and whole meter. Going farther is never quicker, so the safe ones are first.
+// Lists every track point and whole meter. Going farther is never quicker, so the safe ones are
+// first.
 fn farthest_safe_stop(spots: [Spot], request: Request) -> Stop? {
   var stops = List<Stop>()
   for point, spot in spots {

@@ -1,4 +1,4 @@
-// Chooses the turnaround point on an elevation profile.
+// Chooses the turnaround on an elevation profile, and sees how much it rests on the filter.
 import ./clock { ClockTime }
 import ./walking {
   Pace, Place, Station, climb_to, descent_to, is_on_trail, leg_ticks, share_down, share_up,
@@ -73,11 +73,11 @@ spec fn way_home(pace: Pace, profile: [Station], place: Place) -> Int {
 }
 
 spec fn homecoming(hike: Hike, profile: [Station], place: Place) -> Int {
-  both_ways = leg_out(hike.pace, profile, place) + leg_home(hike.pace, profile, place)
+  leg = leg_out(hike.pace, profile, place) + leg_home(hike.pace, profile, place)
   ticks(hike.start.minute)
     + ticks_out(hike.pace, profile, place.index)
     + ticks_home(hike.pace, profile, place.index)
-    + share_up(profile, place, both_ways)
+    + share_up(profile, place, leg)
 }
 
 spec fn keeps_margin(hike: Hike, home_at: Int) -> Bool {
@@ -218,6 +218,71 @@ fn trips_within(allowed: i128, pace: Pace, profile: [Station]) -> List<Trip> {
   }
 
   trips
+}
+
+// The time to a place and back, in ticks that are each cut into `parts` so that it's exact.
+spec fn exact_round_trip(pace: Pace, profile: [Station], place: Place) -> Int {
+  whole_legs = ticks_out(pace, profile, place.index) + ticks_home(pace, profile, place.index)
+  whole_legs * parts(profile, place)
+    + (leg_out(pace, profile, place) + leg_home(pace, profile, place)) * place.past
+}
+
+spec fn parts(profile: [Station], place: Place) -> Int {
+  if place.past == 0 {
+    1
+  } else {
+    profile[place.index + 1].distance - profile[place.index].distance
+  }
+}
+
+const minutes_worth_a_warning = 10
+
+// Returns how much longer the walk to a place and back takes on `finer`, which is the same trail
+// with lower hills left in, or none if that's too little to warn of.
+pub fn minutes_leveled(pace: Pace, profile: [Station], finer: [Station], place: Place) -> i128? {
+  proved require is_on_trail(profile, place), finer.size == profile.size
+  proved require every at, station in profile { finer[at].distance == station.distance }
+
+  spec longer = exact_round_trip(pace, finer, place) - exact_round_trip(pace, profile, place)
+  spec minute = ticks(1) * parts(profile, place)
+  claim (result is not none) == (longer >= 10 * minute)
+  claim if result is some(minutes) { (minutes - 1) * minute < longer <= minutes * minute }
+
+  var extra: i128 = 0
+  for at in 0..place.index {
+    invariant extra
+      == ticks_out(pace, finer, at)
+        + ticks_home(pace, finer, at)
+        - ticks_out(pace, profile, at)
+        - ticks_home(pace, profile, at)
+
+    extra += both_ways(pace, (finer[at], finer[at + 1]))
+      - both_ways(pace, (profile[at], profile[at + 1]))
+  }
+
+  last_leg = both_ways(pace, place.leg(finer)) - both_ways(pace, place.leg(profile))
+  prove longer == extra * parts(profile, place) + last_leg * place.past
+  proof rounding_is_exact(profile, place, extra, last_leg)
+  if extra + place.share(profile, last_leg) < minutes_worth_a_warning * ticks_per_minute {
+    return none
+  }
+
+  (extra + place.share_rounded_up(profile, last_leg) + ticks_per_minute - 1) / ticks_per_minute
+}
+
+// A rounded share compares with a whole number of minutes just as the exact one does.
+proof fn rounding_is_exact(profile: [Station], place: Place, whole: Int, leg: Int) {
+  require is_on_trail(profile, place)
+
+  spec exact = whole * parts(profile, place) + leg * place.past
+  spec minute = ticks(1) * parts(profile, place)
+  spec minutes = (whole + share_up(profile, place, leg)).ceil_div(ticks(1))
+  claim (whole + share_down(profile, place, leg) >= ticks(10)) == (exact >= 10 * minute)
+  claim (minutes - 1) * minute < exact <= minutes * minute
+}
+
+fn both_ways(pace: Pace, leg: (Station, Station)) -> i128 {
+  pace.ticks(leg.0, leg.1) + pace.ticks(leg.1, leg.0)
 }
 
 fn minute_down(since_midnight: i128) -> ClockTime {

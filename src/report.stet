@@ -38,6 +38,11 @@ pub fn warnings(track: Track) -> List<Text> {
   messages
 }
 
+pub fn low_hills(min_hill_meters: Int, minutes: i128) -> Text {
+  "ups and downs under {min_hill_meters} m would add {minutes} min if they're real: "
+    + "lower --min-hill for a clean route, or raise it for a noisy recording"
+}
+
 fn which_point(place: Place, points: Size) -> Text {
   number = place.index + 1
   if place.past > 0 {

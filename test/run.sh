@@ -28,6 +28,7 @@ run 0 long.gpx 16:30 > out
 expect_text out 'between track points 179865 and 179866 of 1000000'
 expect_text out '20.000 km along the trail'
 expect_text out '12:00, after 0 m up and 0 m down'
+expect_text err 'ups and downs under 10 m would add'
 
 run 1 long.gpx 08:30 > out
 expect_text out 'No safe turnaround'
