@@ -1,16 +1,7 @@
 # Notes
 
 ## Open questions
-- **Should a suspiciously long leg get a warning?** Points that were cut out of a file can't always
-  be noticed, and the straight line that's left can miss a hill. A gap between segments does get
-  one, but is then walked too, even if that's because the same track is in the file twice.
-- **What if the file already goes out and back?** Today it's all taken as the way out, so the
-  "turnaround" can be on the way home, or at the trailhead itself.
-- **Should distances be measured on the Earth's true shape?** The sphere can be short, by 2 minutes
-  in a 10-hour walk at 60° north, and that comes out of the margin.
-- **What if the sun sets after midnight?** The start and the sunset are taken to be on the same day,
-  so a sunset that's earlier than the start means that no point is safe. Reading it as tomorrow's
-  would send a late starter into the dark. In the far north, give 23:59.
+None.
 
 ## Rules that must always hold
 1. If I turn around where and when it says, even between points, I'm back with my whole margin left
@@ -30,8 +21,7 @@
   order, and the gaps between them are crossed in straight lines, with a warning.
 - Route points (`<rtept>`) aren't track points, so a file that has only those is refused. So is one
   whose track is under 1 m long, which is told that it never leaves its first point.
-- Distance is measured as on a map, on a sphere, which is within about 0.6% of the Earth's true
-  shape. Positions aren't smoothed, so a recording that wanders makes the trail longer.
+- Positions aren't smoothed, so a recording that wanders makes the trail longer.
 - A single bad reading that's off by a whole hill counts as a hill, which turns the hiker back early.
 - A point that leaves exactly the margin is safe.
 - When there's no turnaround, the reason given is always that the start leaves no time to walk.

@@ -54,6 +54,17 @@ So is a track whose elevations are all 0, apart from missing ones, since some pr
 they don't know. For a walk that really is at sea level, give `--climb 0 --descent 0`. A 0 among
 other heights is real.
 
+## Limits
+- A long leg gets no warning. If points are few, or were cut out, the even slope can miss a hill.
+- The whole file is the way out. If it already goes out and back, or has its track twice, the
+  turnaround can be on the way home.
+- Distance is measured as on a map, on a sphere, which is within about 0.6% of the Earth's true
+  shape. It can be 2 minutes short in a 10-hour walk, and that comes out of your margin.
+- Sunset is on the start's day, so one that's earlier than the start leaves no time to walk. Where
+  the sun sets after midnight, give 23:59.
+- The turnaround's coordinates are rounded to five places, which can move them by most of a meter.
+  Its distance is rounded down.
+
 ## What's proved, and what's tested
 The proofs run from the track's points to the chosen turnaround. They're about runs that finish, and
 don't rule out a crash.
