@@ -1,7 +1,5 @@
 // A slow model of the whole command, which shares no code with it. Lengths are in millimeters.
 
-import arrays
-
 // The position is in hundred-thousandths of a degree, and the elevation in tenths of a meter.
 pub data Fix { north: Int, east: Int, elevation: Int?, starts_segment: Bool }
 
@@ -193,7 +191,8 @@ fn degrees(radians: F64) -> Text {
 fn position_between(from: Fix, to: Fix, millimeters: Int) -> Text {
   (a, b) = (in_space(from), in_space(to))
   (done, whole) = (F64(millimeters) / earth_radius, angle_between(from, to))
-  [x, y, z] = arrays.map([0, 1, 2], i => (whole - done).sin() * a[i] + done.sin() * b[i])
+  (p, q) = ((whole - done).sin(), done.sin())
+  (x, y, z) = (p * a[0] + q * b[0], p * a[1] + q * b[1], p * a[2] + q * b[2])
   "{degrees(z.atan2(x.hypot(y)))}, {degrees(y.atan2(x))}"
 }
 
