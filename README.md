@@ -87,8 +87,8 @@ hills, and real humps that are lower aren't timed at all.
 - A real hill is a rise of at least `--min-hill` from its lowest point to its highest. Its top keeps
   exactly the recorded height, and it's counted from its foot, or from further back if it's part of
   a longer slope. The same holds downhill.
-- Wherever you turn around, the climb so far is at least as much as any one real rise behind you,
-  and the descent as much as any one real fall.
+- Wherever you turn around, the climb so far is at least as much as any one real rise between track
+  points that you've passed, and the descent as much as any one real fall.
 - It moves no elevation by as much as `--min-hill`, and a track whose elevations all differ by less
   than that comes out level.
 

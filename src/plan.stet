@@ -151,6 +151,7 @@ pub fn last_safe_turnaround(hike: Hike, profile: [Station]) -> Turnaround? {
   }
 }
 
+// Rounding the two ways apart never puts the time to turn back before the arrival.
 proof fn shares_add_up(profile: [Station], place: Place, out: Int, home: Int) {
   claim share_down(profile, place, out) + share_up(profile, place, home)
     <= share_up(profile, place, out + home)
