@@ -4,17 +4,20 @@
 None.
 
 ## Rules that must always hold
-1. If I turn around where and when it says, even between points, I'm back with my whole margin left
-   before sunset.
-2. It doesn't turn me back early: no track point or whole meter beyond the turnaround is safe. It
-   says that none is safe exactly when none that's at least 1 m out is.
+1. If I turn around where and when it says, even between points, and take my rests and my stay as
+   planned, I'm back with my whole margin left before sunset.
+2. It doesn't turn me back early: no track point or whole meter beyond the turnaround is safe,
+   counting the rests and the stay. It says that none is safe exactly when none that's at least 1 m
+   out is.
 3. My way home is timed by itself: what I went down, I have to climb.
 4. Jitter in the recorded elevation doesn't add up to hills.
 5. A real hill counts, from its foot to its top.
 6. Only my track counts, never a waypoint or an extension, and a damaged file is refused instead of
    being read in part.
 7. Unless I chose the smallest hill, I'm warned whenever counting hills from 3 m would add 10 minutes
-   or more to the walk that I was given.
+   or more of walking to the walk that I was given. Rests aren't counted in that.
+8. From any row of the timetable, if I turn back by its time and rest as planned, counting my walking
+   from 0 there, I'm back with my whole margin.
 
 ## Other rules
 - The walk starts at the file's first track point. All tracks and segments are walked in the file's
@@ -24,13 +27,20 @@ None.
 - Positions aren't smoothed, so a recording that wanders makes the trail longer.
 - A single bad reading that's off by a whole hill counts as a hill, which turns the hiker back early.
 - A point that leaves exactly the margin is safe.
-- When there's no turnaround, the reason given is always that the start leaves no time to walk.
+- When there's no turnaround, the reason given is always that the start leaves no time to walk. The
+  sentence names the stay if that's above 0, even when it's only the default of one rest.
+- "Back at" says `with 70 min of rest` for the total of the rests and the stay, if that's above 0.
 - At the same distance, a safe track point wins over a whole meter, and the last of several safe
   track points wins.
+- Where several track points share the distance of a timetable's row, the last one counts. The
+  turnaround's row is always for the turnaround itself.
+- The timetable's distances are right-aligned with the last. With no turnaround, there's no timetable.
 - Between two points on exactly opposite sides of the Earth, any of the shortest lines may be used.
 - A coordinate is printed to five places, and has no minus sign if that rounds it to zero.
 - The pace must be more than 0. The margin and the times for climb and descent can't be negative.
   The three rates can have up to three decimal places.
+- `--rest` and `--rest-every` are whole minutes from 1 to 1440, and either one alone is refused.
+  `--stay` is whole minutes from 0 to 1440. `--timetable` is at least 0.1, with up to three places.
 - An elevation that's neither missing nor a number from -1,000 to 10,000 m gets the file refused, as
   does a position that isn't on the globe. A placeholder goes by its value, so -9999.0 is missing.
 - A file may be UTF-8, Latin-1, or UTF-16 with a byte-order mark. It's refused if its DOCTYPE has
