@@ -29,6 +29,7 @@ data Options {
   climb: Rate,            // minutes added per 100 meters of climb
   descent: Rate,          // minutes added per 100 meters of descent
   min_hill: HillMeters?,  // a smaller rise or fall than this is jitter (10 by default)
+  stay: plan.Stay = 0,    // minutes to spend at the turnaround
 }
 
 Options is cli.Cli {
@@ -38,12 +39,13 @@ Options is cli.Cli {
   margin as "--margin MINUTES",
   pace as "--pace MINUTES",
   climb as "--climb MINUTES",
-  descent as "--descent MINUTES"
+  descent as "--descent MINUTES",
+  stay as "--stay MINUTES"
 }
 
 fn Options.hike(self) -> plan.Hike {
   pace = Pace { level: @pace, climb: @climb, descent: @descent }
-  plan.Hike { start: @start, sunset: @sunset, margin: @margin, pace }
+  plan.Hike { start: @start, sunset: @sunset, margin: @margin, pace, stay: @stay }
 }
 
 fn complain(exit_code: u8, message: Str) -> u8 {
@@ -59,6 +61,7 @@ spec fn is_as_asked(hike: plan.Hike, options: Options) -> Bool {
     and hike.pace.level == options.pace
     and hike.pace.climb == options.climb
     and hike.pace.descent == options.descent
+    and hike.stay == options.stay
 }
 
 fn main() -> u8 {

@@ -286,6 +286,49 @@ test "the slowest climber that the options allow gets the warning too" with scen
   })
 }
 
+const valley = ["46 8 1500", "46.02 8 1200", "46.04 8 900", "46.06 8 950"]
+const plain = ["46 8 500", "46.15 8 500"]
+
+test "a stay at the turnaround brings it nearer" with scenarios {
+  with_tool(() => {
+    stdout = """
+      Turn around at  46.03692, 8.00000, elevation 946 m (between track points 2 and 3 of 4)
+      Distance        4.105 km along the trail
+      Reach it at     14:00, after 0 m up and 554 m down
+      Turn back by    14:30 at the latest
+      Back at         16:15 with 30 min of rest, 30 min before sunset
+
+      """
+    expect run_on(valley, "--stay 30") == CommandResult { stdout }
+    expect run_on(valley, "--stay 0") == run_on(valley)
+  })
+}
+
+test "the stay is taken even at the trail's end" with scenarios {
+  with_tool(() => {
+    actual = run_on(["46 8 500", "46.01 8 500"], "--stay 45")
+    expect actual.stdout.contains("the trail's end")
+    expect actual.stdout.ends_with("14:12 with 45 min of rest, 153 min before sunset\n")
+  })
+}
+
+test "a stay that leaves no time to walk is named" with scenarios {
+  stay = each(195, 1440)
+  with_tool(() => {
+    limits = "sunset at 16:45, a margin of 30 min and a stay of {stay} min"
+    stdout = "No safe turnaround: a start at 13:00 leaves no time to walk, with {limits}.\n"
+    expect run_on(plain, "--stay {stay}") == CommandResult { exit_code: 1, stdout }
+  })
+}
+
+test "a bad stay is refused" with scenarios {
+  with_tool(() => {
+    expect run_on(plain, "--stay -1") == refusal("--stay must be 0 to 1440 (see --help)")
+    expect run_on(plain, "--stay 1441") == refusal("--stay must be 0 to 1440 (see --help)")
+    expect run_on(plain, "--stay 1.5") == refusal("--stay has to be an integer (see --help)")
+  })
+}
+
 // In meters.
 data Waymark { along: F64, height: F64 }
 
@@ -442,6 +485,7 @@ fn request_for(fixes: [Fix], edit rng: random.Rng) -> Request {
     climb: if rng.below(6) == 0 { 0 } else { rng.below(20_000 * slowness) },
     descent: if rng.below(6) == 0 { 0 } else { rng.below(10_000) },
     min_hill: if rng.below(2) == 0 { none } else { [1, 4, 10, 25][rng.below(4)] },
+    stay: if rng.below(2) == 0 { none } else { [0, 1, rng.below(60)][rng.below(3)] },
   }
 
   if model.flaw(fixes, request) is not none { return request }
@@ -456,7 +500,8 @@ fn as_options(request: Request) -> Text {
   times = "--start {model.clock(request.start)} --sunset {model.clock(request.sunset)}"
   slopes = "--climb {decimal(request.climb, 3)} --descent {decimal(request.descent, 3)}"
   hill = if request.min_hill is some(meters) { " --min-hill {meters}" } else { "" }
-  "{times} --margin {request.margin} --pace {decimal(request.pace, 3)} {slopes}{hill}"
+  stay = if request.stay is some(minutes) { " --stay {minutes}" } else { "" }
+  "{times} --margin {request.margin} --pace {decimal(request.pace, 3)} {slopes}{hill}{stay}"
 }
 
 fn expected_result(fixes: [Fix], request: Request) -> CommandResult {

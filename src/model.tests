@@ -12,7 +12,10 @@ pub data Request {
   climb: Int,
   descent: Int,
   min_hill: Int?,
+  stay: Int?,
 }
+
+fn Request.minutes_at_turnaround(self) -> Int { @stay else 0 }
 
 pub data Spot { distance: Int, level: Int }
 
@@ -134,6 +137,7 @@ fn time_to_walk(way: [Spot], request: Request) -> Int {
 
 pub fn minutes_there_and_back(way: [Spot], request: Request) -> Int {
   (time_to_walk(way, request) + time_to_walk(way.reversed(), request)).ceil_div(minute)
+    + request.minutes_at_turnaround()
 }
 
 // A track point, or a place some millimeters past it and short of the next.
@@ -174,7 +178,7 @@ fn farthest_safe_stop(spots: [Spot], request: Request) -> Stop? {
     }
   }
 
-  daylight = request.sunset - request.margin - request.start
+  daylight = request.sunset - request.margin - request.start - request.minutes_at_turnaround()
   safe = stops.partition_point(stop => {
     way = way_to(spots, stop)
     way.out(request) + way.home(request) <= daylight * minute * way.scale
@@ -221,12 +225,14 @@ fn kilometers(millimeters: Int) -> Text { "{decimal(millimeters / 1000, 3)} km" 
 pub fn answer(fixes: [Fix], request: Request) -> (u8, Text) {
   spots = survey(fixes, request.min_hill)
   deadline = request.sunset - request.margin
+  stay = request.minutes_at_turnaround()
   if farthest_safe_stop(spots, request) is some(stop) {
     way = way_to(spots, stop)
     (out, home) = (way.out(request), way.home(request))
     reach_at = request.start + out / (minute * way.scale)
     turn_by = deadline - home.ceil_div(minute * way.scale)
-    back_at = request.start + (out + home).ceil_div(minute * way.scale)
+    back_at = request.start + stay + (out + home).ceil_div(minute * way.scale)
+    rest = if stay > 0 { "with {stay} min of rest" } else { "without a rest" }
     up = (climb(way.spots) / way.scale + 500) / 1000
     down = (climb(way.spots.reversed()) / way.scale + 500) / 1000
     lines = """
@@ -234,15 +240,17 @@ pub fn answer(fixes: [Fix], request: Request) -> (u8, Text) {
       Distance        {kilometers(spots[stop.point].distance + stop.past)} along the trail
       Reach it at     {clock(reach_at)}, after {up} m up and {down} m down
       Turn back by    {clock(turn_by)} at the latest
-      Back at         {clock(back_at)} without a rest, {request.sunset - back_at} min before sunset
+      Back at         {clock(back_at)} {rest}, {request.sunset - back_at} min before sunset
 
       """
     return (0, lines)
   }
 
   reason = "a start at {clock(request.start)} leaves no time to walk"
-  limits = "sunset at {clock(request.sunset)} and a margin of {request.margin} min"
-  (1, "No safe turnaround: {reason}, with {limits}.\n")
+  var limits: List<Text> = ["sunset at {clock(request.sunset)}", "a margin of {request.margin} min"]
+  if stay > 0 { limits.push("a stay of {stay} min") }
+  last = limits.size - 1
+  (1, "No safe turnaround: {reason}, with {limits[..last].join(", ")} and {limits[last]}.\n")
 }
 
 // How much longer the walk to the turnaround and back is with hills from 3 m, if that's worth a

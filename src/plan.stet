@@ -6,14 +6,15 @@ import ./walking {
 }
 
 pub type Margin = Int where it >= 0, "can't be negative"  // In minutes.
-pub data Hike { start: ClockTime, sunset: ClockTime, margin: Margin, pace: Pace }
+pub type Stay = Int where 0 <= it <= 24 * 60              // The minutes spent at the turnaround.
+pub data Hike { start: ClockTime, sunset: ClockTime, margin: Margin, pace: Pace, stay: Stay = 0 }
 
 // The times are whole minutes, each rounded to the safe side.
 pub data Turnaround {
   place: Place,
   reach_at: ClockTime,
   turn_by: ClockTime,  // The latest time to start for home.
-  back_at: ClockTime,  // For a hiker who turns around without a rest.
+  back_at: ClockTime,  // For a hiker who starts for home when the stay ends.
 }
 
 spec fn ticks_out(pace: Pace, profile: [Station], index: Int) -> Int {
@@ -74,7 +75,7 @@ spec fn way_home(pace: Pace, profile: [Station], place: Place) -> Int {
 
 spec fn homecoming(hike: Hike, profile: [Station], place: Place) -> Int {
   leg = leg_out(hike.pace, profile, place) + leg_home(hike.pace, profile, place)
-  ticks(hike.start.minute)
+  ticks(hike.start.minute + hike.stay)
     + ticks_out(hike.pace, profile, place.index)
     + ticks_home(hike.pace, profile, place.index)
     + share_up(profile, place, leg)
@@ -121,7 +122,7 @@ pub fn last_safe_turnaround(hike: Hike, profile: [Station]) -> Turnaround? {
 
   // A hiker who goes by the times given, and rests until the last minute, still keeps the margin.
   claim if result is some(turn) {
-    hike.start.minute <= turn.reach_at.minute <= turn.turn_by.minute
+    hike.start.minute <= turn.reach_at.minute <= turn.turn_by.minute - hike.stay
       and keeps_margin(hike, ticks(turn.back_at.minute))
       and keeps_margin(hike, ticks(turn.turn_by.minute) + way_home(hike.pace, profile, turn.place))
   }
@@ -136,9 +137,11 @@ pub fn last_safe_turnaround(hike: Hike, profile: [Station]) -> Turnaround? {
 
   start = i128(hike.start.minute) * ticks_per_minute
   deadline = (i128(hike.sunset.minute) - hike.margin) * ticks_per_minute
-  trips = trips_within(deadline - start, hike.pace, profile)
+  stay = i128(hike.stay) * ticks_per_minute
+  allowed = deadline - start - stay
+  trips = trips_within(allowed, hike.pace, profile)
   trip = try trips.last()
-  place = farthest_from(trips.size - 1, deadline - start - trip.out - trip.home, hike.pace, profile)
+  place = farthest_from(trips.size - 1, allowed - trip.out - trip.home, hike.pace, profile)
   if place.distance(profile) < walking.shortest_hike { return none }
   (from, to) = place.leg(profile)
   (out, home) = (hike.pace.ticks(from, to), hike.pace.ticks(to, from))
@@ -147,7 +150,9 @@ pub fn last_safe_turnaround(hike: Hike, profile: [Station]) -> Turnaround? {
     place,
     reach_at: minute_down(start + trip.out + place.share(profile, out)),
     turn_by: minute_down(deadline - trip.home - place.share_rounded_up(profile, home)),
-    back_at: minute_up(start + trip.out + trip.home + place.share_rounded_up(profile, out + home)),
+    back_at: minute_up(
+      start + stay + trip.out + trip.home + place.share_rounded_up(profile, out + home)
+    ),
   }
 }
 

@@ -8,19 +8,22 @@ pub fn turnaround(hike: Hike, track: Track, profile: [Station], turn: Turnaround
   point = trail.point_at(track.points, profile, turn.place)
   daylight_left = hike.sunset.minute - turn.back_at.minute
   (climb, descent) = meters_up_and_down(profile, turn.place)
+  rest = if hike.stay == 0 { "without a rest" } else { "with {hike.stay} min of rest" }
   """
     Turn around at  {location(point)} ({which_point(turn.place, profile.size)})
     Distance        {kilometers(turn.place.distance(profile))} along the trail
     Reach it at     {turn.reach_at}, after {climb} m up and {descent} m down
     Turn back by    {turn.turn_by} at the latest
-    Back at         {turn.back_at} without a rest, {daylight_left} min before sunset
+    Back at         {turn.back_at} {rest}, {daylight_left} min before sunset
 
     """
 }
 
 pub fn no_turnaround(hike: Hike) -> Text {
   reason = "a start at {hike.start} leaves no time to walk"
-  "No safe turnaround: {reason}, with sunset at {hike.sunset} and a margin of {hike.margin} min.\n"
+  margin = "a margin of {hike.margin} min"
+  needs = if hike.stay == 0 { " and {margin}" } else { ", {margin} and a stay of {hike.stay} min" }
+  "No safe turnaround: {reason}, with sunset at {hike.sunset}{needs}.\n"
 }
 
 // Says where the times rest on a guess about the ground.
