@@ -5,6 +5,7 @@ import ./clock { ClockTime }
 import ./gpx
 import ./plan
 import ./report
+import ./resting { Rests, Span }
 import ./trail
 import ./walking { Minutes, Pace, Rate }
 
@@ -29,8 +30,12 @@ data Options {
   climb: Rate,            // minutes added per 100 meters of climb
   descent: Rate,          // minutes added per 100 meters of descent
   min_hill: HillMeters?,  // a smaller rise or fall than this is jitter (10 by default)
-  stay: plan.Stay = 0,    // minutes to spend at the turnaround
+  rest: Span?,            // minutes that each rest takes
+  rest_every: Span?,      // minutes of walking before each rest
+  stay: plan.Stay?,       // minutes at the turnaround (one rest by default, or else 0)
 }
+  where rest is none or rest_every is not none, "--rest needs --rest-every",
+    rest_every is none or rest is not none, "--rest-every needs --rest"
 
 Options is cli.Cli {
   file as "FILE",
@@ -40,12 +45,21 @@ Options is cli.Cli {
   pace as "--pace MINUTES",
   climb as "--climb MINUTES",
   descent as "--descent MINUTES",
+  rest as "--rest MINUTES",
+  rest_every as "--rest-every MINUTES",
   stay as "--stay MINUTES"
 }
 
 fn Options.hike(self) -> plan.Hike {
   pace = Pace { level: @pace, climb: @climb, descent: @descent }
-  plan.Hike { start: @start, sunset: @sunset, margin: @margin, pace, stay: @stay }
+  rests: Rests? = if (@rest, @rest_every) is (some(length), some(interval)) {
+    Rests { length, interval }
+  } else {
+    none
+  }
+
+  stay = @stay else @rest else 0
+  plan.Hike { start: @start, sunset: @sunset, margin: @margin, pace, rests, stay }
 }
 
 fn complain(exit_code: u8, message: Str) -> u8 {
@@ -61,7 +75,9 @@ spec fn is_as_asked(hike: plan.Hike, options: Options) -> Bool {
     and hike.pace.level == options.pace
     and hike.pace.climb == options.climb
     and hike.pace.descent == options.descent
-    and hike.stay == options.stay
+    and hike.rests?.length == options.rest
+    and hike.rests?.interval == options.rest_every
+    and hike.stay == (options.stay else options.rest else 0)
 }
 
 fn main() -> u8 {
@@ -74,7 +90,7 @@ fn main() -> u8 {
     any gpx.read(_) returned track { identical(track.points, points) }
   }
 
-  // The turnaround is chosen with the hiker's own times, pace and smallest hill.
+  // The turnaround is chosen with the hiker's own times, pace, rests and smallest hill.
   claim before plan.last_safe_turnaround(hike, profile) {
     any cli.read<Options>(_, _, _, _, _) returned options {
       is_as_asked(hike, options) and any trail.profile(_, min_hill) returned stations {

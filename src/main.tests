@@ -329,6 +329,50 @@ test "a bad stay is refused" with scenarios {
   })
 }
 
+test "rests are taken on both ways, and the stay is one more" with scenarios {
+  with_tool(() => {
+    stdout = """
+      Turn around at  46.03528, 8.00000, elevation 971 m (between track points 2 and 3 of 4)
+      Distance        3.923 km along the trail
+      Reach it at     14:07, after 0 m up and 529 m down
+      Turn back by    14:25 at the latest
+      Back at         16:08 with 30 min of rest, 37 min before sunset
+
+      """
+    expect run_on(valley, "--rest 10 --rest-every 50") == CommandResult { stdout }
+  })
+}
+
+test "the warning of low hills compares walking time alone" with scenarios {
+  with_tool(() => {
+    stdout = """
+      Turn around at  46.05433, 8.00000, elevation 503 m (between track points 55 and 56 of 61)
+      Distance        6.041 km along the trail
+      Reach it at     14:32, after 0 m up and 0 m down
+      Turn back by    14:42 at the latest
+      Back at         16:15 with 50 min of rest, 30 min before sunset
+
+      """
+    points = List.filled_by(61, at => "{decimal(46_000 + at, 3)} 8 {500 + at % 2 * 9}")
+    expect run_on(points.map(point => point[..]), "--rest 10 --rest-every 30")
+      == CommandResult { stdout, stderr: low_hills_warning(59) }
+  })
+}
+
+test "bad rests are refused" with scenarios {
+  with_tool(() => {
+    expect run_on(plain, "--rest 10") == refusal("--rest needs --rest-every (see --help)")
+    expect run_on(plain, "--rest-every 50") == refusal("--rest-every needs --rest (see --help)")
+    for option in ["--rest", "--rest-every"] {
+      given = "--rest 10 --rest-every 50 {option}"
+      expect run_on(plain, "{given} 0") == refusal("{option} must be 1 to 1440 (see --help)")
+      expect run_on(plain, "{given} 1441") == refusal("{option} must be 1 to 1440 (see --help)")
+      expect run_on(plain, "{given} 1.5") == refusal("{option} has to be an integer (see --help)")
+      expect run_on(plain, "{given} 1440 --stay 0").exit_code == 0
+    }
+  })
+}
+
 // In meters.
 data Waymark { along: F64, height: F64 }
 
@@ -343,6 +387,18 @@ fn minutes_to_walk(way: [Waymark], pace: F64, climb: F64, descent: F64) -> F64 {
 
   // A whole meter often takes a whole number of minutes, which floats would only just miss.
   minutes.round_to(10)
+}
+
+// Takes the minutes of a rest and of the walking before each, if there are rests.
+fn with_rests(walking: F64, rests: (Int, Int)?) -> F64 {
+  some((length, interval)) = rests else return walking
+  var minutes = walking, due = F64(interval)
+  while due < walking {
+    minutes += F64(length)
+    due += F64(interval)
+  }
+
+  minutes
 }
 
 // The way along `track_north` to this distance.
@@ -382,7 +438,11 @@ test "the answer matches a hiker who walks it" (
   pace: Few,
   climb: Few,
   descent: Few,
+  rest: Few,
+  interval: Few,
+  stay: Few,
 ) with scenarios {
+  rests: (Int, Int)? = if rest == 0 { none } else { (rest, 15 + 3 * interval) }
   elevations = steps.map(step => step * 20)
   start = 8.0 * 60.0
   sunset = start + F64(half_hours * 30)
@@ -393,9 +453,10 @@ test "the answer matches a hiker who walks it" (
   for along in reverse (points + whole_meters).sorted_by(along => along) {
     if along == 0.0 or along > points[points.size - 1] { continue }
     way = way_north(elevations, along)
-    out = minutes_to_walk(way, F64(pace) + 0.5, F64(climb), F64(descent))
-    home = minutes_to_walk(way.reversed(), F64(pace) + 0.5, F64(climb), F64(descent))
-    back_at = (start + out + home).round_to(9)
+    out = with_rests(minutes_to_walk(way, F64(pace) + 0.5, F64(climb), F64(descent)), rests)
+    back = way.reversed()
+    home = with_rests(minutes_to_walk(back, F64(pace) + 0.5, F64(climb), F64(descent)), rests)
+    back_at = (start + out + F64(stay) + home).round_to(9)
     if back_at > deadline { continue }
     exit_code = 0
     expected = [
@@ -416,7 +477,8 @@ test "the answer matches a hiker who walks it" (
 
   with_tool(() => {
     write_file("a.gpx", track_north(elevations))
-    times = "--start 8:00 --sunset {clock_text(sunset)} --margin {margin}"
+    var times = "--start 8:00 --sunset {clock_text(sunset)} --margin {margin} --stay {stay}"
+    if rests is some((length, walking)) { times += " --rest {length} --rest-every {walking}" }
     actual = run_command("a.gpx {times} --pace {pace}.5 --climb {climb} --descent {descent}")
     expect actual.exit_code == exit_code
     for part in expected { expect actual.stdout.contains(part) }
@@ -485,6 +547,11 @@ fn request_for(fixes: [Fix], edit rng: random.Rng) -> Request {
     climb: if rng.below(6) == 0 { 0 } else { rng.below(20_000 * slowness) },
     descent: if rng.below(6) == 0 { 0 } else { rng.below(10_000) },
     min_hill: if rng.below(2) == 0 { none } else { [1, 4, 10, 25][rng.below(4)] },
+    rests: if rng.below(2) == 0 {
+      none
+    } else {
+      model.Rests { minutes: 1 + rng.below(15), after_each: 1 + rng.below([3, 30][rng.below(2)]) }
+    },
     stay: if rng.below(2) == 0 { none } else { [0, 1, rng.below(60)][rng.below(3)] },
   }
 
@@ -500,8 +567,13 @@ fn as_options(request: Request) -> Text {
   times = "--start {model.clock(request.start)} --sunset {model.clock(request.sunset)}"
   slopes = "--climb {decimal(request.climb, 3)} --descent {decimal(request.descent, 3)}"
   hill = if request.min_hill is some(meters) { " --min-hill {meters}" } else { "" }
-  stay = if request.stay is some(minutes) { " --stay {minutes}" } else { "" }
-  "{times} --margin {request.margin} --pace {decimal(request.pace, 3)} {slopes}{hill}{stay}"
+  var options = "{times} --margin {request.margin} --pace {decimal(request.pace, 3)} {slopes}{hill}"
+  if request.rests is some(rests) {
+    options += " --rest {rests.minutes} --rest-every {rests.after_each}"
+  }
+
+  if request.stay is some(minutes) { options += " --stay {minutes}" }
+  options
 }
 
 fn expected_result(fixes: [Fix], request: Request) -> CommandResult {

@@ -12,10 +12,26 @@ pub data Request {
   climb: Int,
   descent: Int,
   min_hill: Int?,
+  rests: Rests?,
   stay: Int?,
 }
 
-fn Request.minutes_at_turnaround(self) -> Int { @stay else 0 }
+pub data Rests { minutes: Int, after_each: Int }
+
+fn Request.minutes_at_turnaround(self) -> Int { @stay else @rests?.minutes else 0 }
+
+// Walks a stretch at a time, and rests after each if there's still some way to go. `walk` is in
+// units of which a minute has `per_minute`.
+fn Request.minutes_resting(self, walk: i128, per_minute: i128) -> Int {
+  rests = @rests else return 0
+  var left = walk - rests.after_each * per_minute, total = 0
+  while left > 0 {
+    total += rests.minutes
+    left -= rests.after_each * per_minute
+  }
+
+  total
+}
 
 pub data Spot { distance: Int, level: Int }
 
@@ -136,8 +152,7 @@ fn time_to_walk(way: [Spot], request: Request) -> Int {
 }
 
 pub fn minutes_there_and_back(way: [Spot], request: Request) -> Int {
-  (time_to_walk(way, request) + time_to_walk(way.reversed(), request)).ceil_div(minute)
-    + request.minutes_at_turnaround()
+  Way { spots: way, scale: 1 }.minutes_in_all(request)
 }
 
 // A track point, or a place some millimeters past it and short of the next.
@@ -166,6 +181,30 @@ fn way_to(spots: [Spot], stop: Stop) -> Way {
 fn Way.out(self, request: Request) -> Int { time_to_walk(@spots, request) }
 fn Way.home(self, request: Request) -> Int { time_to_walk(@spots.reversed(), request) }
 
+fn Way.rest_out(self, request: Request) -> Int {
+  request.minutes_resting(@out(request), minute * @scale)
+}
+
+fn Way.rest_home(self, request: Request) -> Int {
+  request.minutes_resting(@home(request), minute * @scale)
+}
+
+fn Way.rest_in_all(self, request: Request) -> Int {
+  @rest_out(request) + request.minutes_at_turnaround() + @rest_home(request)
+}
+
+fn Way.minutes_in_all(self, request: Request) -> Int {
+  (@out(request) + @home(request)).ceil_div(minute * @scale) + @rest_in_all(request)
+}
+
+fn Way.reach_at(self, request: Request) -> Int {
+  request.start + @out(request) / (minute * @scale) + @rest_out(request)
+}
+
+fn Way.turn_by(self, request: Request) -> Int {
+  request.sunset - request.margin - @home(request).ceil_div(minute * @scale) - @rest_home(request)
+}
+
 // Lists every track point and whole meter. Going farther is never quicker, so the safe ones are
 // first.
 fn farthest_safe_stop(spots: [Spot], request: Request) -> Stop? {
@@ -178,12 +217,8 @@ fn farthest_safe_stop(spots: [Spot], request: Request) -> Stop? {
     }
   }
 
-  daylight = request.sunset - request.margin - request.start - request.minutes_at_turnaround()
-  safe = stops.partition_point(stop => {
-    way = way_to(spots, stop)
-    way.out(request) + way.home(request) <= daylight * minute * way.scale
-  })
-
+  daylight = request.sunset - request.margin - request.start
+  safe = stops.partition_point(stop => way_to(spots, stop).minutes_in_all(request) <= daylight)
   stops[..safe].last()
 }
 
@@ -224,15 +259,12 @@ fn kilometers(millimeters: Int) -> Text { "{decimal(millimeters / 1000, 3)} km" 
 // Returns the exit code, and all that's printed on standard output.
 pub fn answer(fixes: [Fix], request: Request) -> (u8, Text) {
   spots = survey(fixes, request.min_hill)
-  deadline = request.sunset - request.margin
-  stay = request.minutes_at_turnaround()
   if farthest_safe_stop(spots, request) is some(stop) {
     way = way_to(spots, stop)
-    (out, home) = (way.out(request), way.home(request))
-    reach_at = request.start + out / (minute * way.scale)
-    turn_by = deadline - home.ceil_div(minute * way.scale)
-    back_at = request.start + stay + (out + home).ceil_div(minute * way.scale)
-    rest = if stay > 0 { "with {stay} min of rest" } else { "without a rest" }
+    (reach_at, turn_by) = (way.reach_at(request), way.turn_by(request))
+    back_at = request.start + way.minutes_in_all(request)
+    rested = way.rest_in_all(request)
+    rest = if rested > 0 { "with {rested} min of rest" } else { "without a rest" }
     up = (climb(way.spots) / way.scale + 500) / 1000
     down = (climb(way.spots.reversed()) / way.scale + 500) / 1000
     lines = """
@@ -248,6 +280,7 @@ pub fn answer(fixes: [Fix], request: Request) -> (u8, Text) {
 
   reason = "a start at {clock(request.start)} leaves no time to walk"
   var limits: List<Text> = ["sunset at {clock(request.sunset)}", "a margin of {request.margin} min"]
+  stay = request.minutes_at_turnaround()
   if stay > 0 { limits.push("a stay of {stay} min") }
   last = limits.size - 1
   (1, "No safe turnaround: {reason}, with {limits[..last].join(", ")} and {limits[last]}.\n")

@@ -1,5 +1,6 @@
 // Chooses the turnaround on an elevation profile, and sees how much it rests on the filter.
 import ./clock { ClockTime }
+import ./resting { Rests, minutes_rested }
 import ./walking {
   Pace, Place, Station, climb_to, descent_to, is_on_trail, leg_ticks, share_down, share_up,
   ticks_per_minute,
@@ -7,7 +8,15 @@ import ./walking {
 
 pub type Margin = Int where it >= 0, "can't be negative"  // In minutes.
 pub type Stay = Int where 0 <= it <= 24 * 60              // The minutes spent at the turnaround.
-pub data Hike { start: ClockTime, sunset: ClockTime, margin: Margin, pace: Pace, stay: Stay = 0 }
+
+pub data Hike {
+  start: ClockTime,
+  sunset: ClockTime,
+  margin: Margin,
+  pace: Pace,
+  rests: Rests? = none,
+  stay: Stay = 0,
+}
 
 // The times are whole minutes, each rounded to the safe side.
 pub data Turnaround {
@@ -15,6 +24,7 @@ pub data Turnaround {
   reach_at: ClockTime,
   turn_by: ClockTime,  // The latest time to start for home.
   back_at: ClockTime,  // For a hiker who starts for home when the stay ends.
+  rested: Int,         // The minutes of all the rests and the stay.
 }
 
 spec fn ticks_out(pace: Pace, profile: [Station], index: Int) -> Int {
@@ -61,21 +71,38 @@ spec fn leg_home(pace: Pace, profile: [Station], place: Place) -> Int {
   }
 }
 
-// Part of a leg can take part of a tick. These three round it the way that their minutes are
-// rounded, so they compare with a whole minute just as the exact times do.
-spec fn arrival(hike: Hike, profile: [Station], place: Place) -> Int {
-  ticks(hike.start.minute)
-    + ticks_out(hike.pace, profile, place.index)
-    + share_down(profile, place, leg_out(hike.pace, profile, place))
+// The walking alone, rounded up to a tick.
+spec fn way_out(pace: Pace, profile: [Station], place: Place) -> Int {
+  ticks_out(pace, profile, place.index) + share_up(profile, place, leg_out(pace, profile, place))
 }
 
 spec fn way_home(pace: Pace, profile: [Station], place: Place) -> Int {
   ticks_home(pace, profile, place.index) + share_up(profile, place, leg_home(pace, profile, place))
 }
 
+// In minutes. Each way counts its walking from 0.
+spec fn rests_and_stay(hike: Hike, profile: [Station], place: Place) -> Int {
+  minutes_rested(hike.rests, way_out(hike.pace, profile, place))
+    + hike.stay
+    + minutes_rested(hike.rests, way_home(hike.pace, profile, place))
+}
+
+// Part of a leg can take part of a tick. These three round it the way that their minutes are
+// rounded, so they compare with a whole minute just as the exact times do.
+spec fn arrival(hike: Hike, profile: [Station], place: Place) -> Int {
+  ticks(hike.start.minute + minutes_rested(hike.rests, way_out(hike.pace, profile, place)))
+    + ticks_out(hike.pace, profile, place.index)
+    + share_down(profile, place, leg_out(hike.pace, profile, place))
+}
+
+spec fn time_home(hike: Hike, profile: [Station], place: Place) -> Int {
+  walked = way_home(hike.pace, profile, place)
+  walked + ticks(minutes_rested(hike.rests, walked))
+}
+
 spec fn homecoming(hike: Hike, profile: [Station], place: Place) -> Int {
   leg = leg_out(hike.pace, profile, place) + leg_home(hike.pace, profile, place)
-  ticks(hike.start.minute + hike.stay)
+  ticks(hike.start.minute + rests_and_stay(hike, profile, place))
     + ticks_out(hike.pace, profile, place.index)
     + ticks_home(hike.pace, profile, place.index)
     + share_up(profile, place, leg)
@@ -120,39 +147,68 @@ pub fn last_safe_turnaround(hike: Hike, profile: [Station]) -> Turnaround? {
       and 0 <= ticks(turn.back_at.minute) - homecoming(hike, profile, turn.place) < ticks(1)
   }
 
-  // A hiker who goes by the times given, and rests until the last minute, still keeps the margin.
+  // A hiker who goes by the times given, and stays until the last minute, still keeps the margin.
   claim if result is some(turn) {
     hike.start.minute <= turn.reach_at.minute <= turn.turn_by.minute - hike.stay
       and keeps_margin(hike, ticks(turn.back_at.minute))
-      and keeps_margin(hike, ticks(turn.turn_by.minute) + way_home(hike.pace, profile, turn.place))
+      and keeps_margin(hike, ticks(turn.turn_by.minute) + time_home(hike, profile, turn.place))
   }
 
   // It's the last such minute: a hiker who leaves a minute later eats into the margin.
   claim if result is some(turn) {
-    not keeps_margin(
-      hike,
-      ticks(turn.turn_by.minute + 1) + way_home(hike.pace, profile, turn.place),
-    )
+    not keeps_margin(hike, ticks(turn.turn_by.minute + 1) + time_home(hike, profile, turn.place))
   }
 
-  start = i128(hike.start.minute) * ticks_per_minute
-  deadline = (i128(hike.sunset.minute) - hike.margin) * ticks_per_minute
-  stay = i128(hike.stay) * ticks_per_minute
-  allowed = deadline - start - stay
-  trips = trips_within(allowed, hike.pace, profile)
+  claim if result is some(turn) { turn.rested == rests_and_stay(hike, profile, turn.place) }
+
+  trips = safe_trips(hike, profile)
   trip = try trips.last()
-  place = farthest_from(trips.size - 1, allowed - trip.out - trip.home, hike.pace, profile)
+  place = farthest_from(trips.size - 1, trip, hike, profile)
   if place.distance(profile) < walking.shortest_hike { return none }
-  (from, to) = place.leg(profile)
-  (out, home) = (hike.pace.ticks(from, to), hike.pace.ticks(to, from))
-  proof shares_add_up(profile, place, out, home)
+  times = times_at(place, trip, hike, profile)
+  proof shares_add_up(
+    profile,
+    place,
+    leg_out(hike.pace, profile, place),
+    leg_home(hike.pace, profile, place),
+  )
   Turnaround {
     place,
-    reach_at: minute_down(start + trip.out + place.share(profile, out)),
-    turn_by: minute_down(deadline - trip.home - place.share_rounded_up(profile, home)),
-    back_at: minute_up(
-      start + stay + trip.out + trip.home + place.share_rounded_up(profile, out + home)
-    ),
+    reach_at: minute_down(times.arrival),
+    turn_by: minute_down(times.last_start_home),
+    back_at: minute_up(times.homecoming),
+    rested: Int(times.minutes_rested),
+  }
+}
+
+fn Hike.deadline(self) -> i128 { (i128(@sunset.minute) - @margin) * ticks_per_minute }
+
+// The day of a hiker who turns around at some place. The first three are ticks since midnight.
+data Times { arrival: i128, last_start_home: i128, homecoming: i128, minutes_rested: i128 }
+
+// Takes the trip to the place's station.
+fn times_at(place: Place, trip: Trip, hike: Hike, profile: [Station]) -> Times {
+  proved require is_on_trail(profile, place), is_trip_to(place.index, trip, hike.pace, profile)
+
+  claim result.arrival == arrival(hike, profile, place)
+  claim result.last_start_home == hike.deadline() - time_home(hike, profile, place)
+  claim result.homecoming == homecoming(hike, profile, place)
+  claim result.minutes_rested == rests_and_stay(hike, profile, place)
+
+  (from, to) = place.leg(profile)
+  (out, home) = (hike.pace.ticks(from, to), hike.pace.ticks(to, from))
+  walk_home = trip.home + place.share_rounded_up(profile, home)
+  rest_out = resting.minutes_during(hike.rests, trip.out + place.share_rounded_up(profile, out))
+  rest_home = resting.minutes_during(hike.rests, walk_home)
+  rested = rest_out + hike.stay + rest_home
+  round_trip = trip.out + trip.home + place.share_rounded_up(profile, out + home)
+  Times {
+    arrival: (hike.start.minute + rest_out) * ticks_per_minute
+      + trip.out
+      + place.share(profile, out),
+    last_start_home: hike.deadline() - walk_home - rest_home * ticks_per_minute,
+    homecoming: (hike.start.minute + rested) * ticks_per_minute + round_trip,
+    minutes_rested: rested,
   }
 }
 
@@ -162,65 +218,75 @@ proof fn shares_add_up(profile: [Station], place: Place, out: Int, home: Int) {
     <= share_up(profile, place, out + home)
 }
 
-// Goes on from the last station that's safe to the last whole meter that the spare ticks allow,
-// there and back. If there isn't one, it stays at the station.
-fn farthest_from(index: Size, spare: i128, pace: Pace, profile: [Station]) -> Place {
+// Goes on from the last station that's safe to the last whole meter of its leg that's safe. If
+// there isn't one, it stays at the station.
+fn farthest_from(index: Size, trip: Trip, hike: Hike, profile: [Station]) -> Place {
+  proved require index < profile.size, is_trip_to(index, trip, hike.pace, profile)
+
+  claim result.index == index and is_station_or_whole_meter(profile, result)
+  claim result.past == 0 or keeps_margin(hike, homecoming(hike, profile, result))
   claim every other: Place {
     if other.index == index
-        and spare >= 0
         and is_station_or_whole_meter(profile, other)
-        and share_up(profile, other, leg_out(pace, profile, other) + leg_home(pace, profile, other))
-          <= spare {
+        and keeps_margin(hike, homecoming(hike, profile, other)) {
       other.past <= result.past
     }
   }
 
-  station = Place { index, past: 0 }
+  var farthest = Place { index, past: 0 }
   from = profile[index]
-  to = profile.get(index + 1) else return station
-  (out, home) = (pace.ticks(from, to), pace.ticks(to, from))
-  length = to.distance - from.distance
+  to = profile.get(index + 1) else return farthest
 
   // There's no time for even a millimeter. Past this test, adding the two ways can't overflow.
-  if out > spare * length - home { return station }
-  limit = from.distance + Int(spare * length / (out + home))
-  whole_meter = limit - limit % 1000
-  if whole_meter > from.distance {
-    Place { index, past: whole_meter - from.distance }
-  } else {
-    station
+  (out, home) = (hike.pace.ticks(from, to), hike.pace.ticks(to, from))
+  if out > hike.deadline() * (to.distance - from.distance) - home { return farthest }
+
+  // Each rest makes the time jump, but going farther never gets the hiker back sooner.
+  var low = from.distance / 1000 + 1, high = to.distance.ceil_div(1000)
+  while low < high {
+    meter = low + (high - low) / 2
+    place = Place { index, past: meter * 1000 - from.distance }
+    if times_at(place, trip, hike, profile).homecoming <= hike.deadline() {
+      farthest = place
+      low = meter + 1
+    } else {
+      high = meter
+    }
   }
+
+  farthest
 }
 
-// The ticks that it takes to reach a station, and to walk home from it.
+// The ticks of walking that it takes to reach a station, and to get home from it.
 data Trip { out: i128, home: i128 }
 
-// Returns the trip to each station in turn, for as long as there and back fits in the ticks
-// allowed.
-fn trips_within(allowed: i128, pace: Pace, profile: [Station]) -> List<Trip> {
+spec fn is_trip_to(index: Int, trip: Trip, pace: Pace, profile: [Station]) -> Bool {
+  trip.out == ticks_out(pace, profile, index) and trip.home == ticks_home(pace, profile, index)
+}
+
+// Returns the trip to each station in turn, for as long as it's safe to turn around there.
+fn safe_trips(hike: Hike, profile: [Station]) -> List<Trip> {
   claim result.size <= profile.size
-  claim every index, trip in result {
-    trip.out == ticks_out(pace, profile, index) and trip.home == ticks_home(pace, profile, index)
+  claim every index, trip in result { is_trip_to(index, trip, hike.pace, profile) }
+  claim every index in 0..profile.size {
+    (index < result.size) == keeps_margin(hike, homecoming(hike, profile, Place { index, past: 0 }))
   }
 
-  claim every trip in result {
-    trip.out >= 0 and trip.home >= 0 and trip.out + trip.home <= allowed
-  }
-
-  claim every index in result.size..profile.size {
-    ticks_out(pace, profile, index) + ticks_home(pace, profile, index) > allowed
-  }
-
+  allowed = hike.deadline() - i128(hike.start.minute + hike.stay) * ticks_per_minute
   if profile.is_empty() or allowed < 0 { return [] }
   var trips: List<Trip> = [Trip { out: 0, home: 0 }]
   for index in 1..profile.size {
     so_far = trips[index - 1]
-    out = pace.ticks(profile[index - 1], profile[index])
-    home = pace.ticks(profile[index], profile[index - 1])
+    out = hike.pace.ticks(profile[index - 1], profile[index])
+    home = hike.pace.ticks(profile[index], profile[index - 1])
 
     // Subtracting can't overflow here, as adding could. Every later station is too far as well.
     if out > allowed - so_far.out - so_far.home - home { break }
-    trips.push(Trip { out: so_far.out + out, home: so_far.home + home })
+    trip = Trip { out: so_far.out + out, home: so_far.home + home }
+    rested =
+      resting.minutes_during(hike.rests, trip.out) + resting.minutes_during(hike.rests, trip.home)
+    if trip.out + trip.home + rested * ticks_per_minute > allowed { break }
+    trips.push(trip)
   }
 
   trips

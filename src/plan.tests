@@ -13,8 +13,8 @@ fn hike_until(sunset: Str) -> Hike {
 fn station(index: Size) -> Place { Place { index, past: 0 } }
 fn meters_past(index: Size, meters: Size) -> Place { Place { index, past: meters * 1000 } }
 
-fn turn(place: Place, reach_at: Str, turn_by: Str, back_at: Str) -> Turnaround {
-  Turnaround { place, reach_at: at(reach_at), turn_by: at(turn_by), back_at: at(back_at) }
+fn turn(place: Place, reach_at: Str, turn_by: Str, back_at: Str, rested: Int = 0) -> Turnaround {
+  Turnaround { place, reach_at: at(reach_at), turn_by: at(turn_by), back_at: at(back_at), rested }
 }
 
 test "a point that leaves exactly the margin is safe, and a minute less isn't" {
@@ -36,6 +36,26 @@ test "parts of a minute are rounded to the safe side" {
   // It takes 15.5 minutes out and 15.1 home.
   expect last_safe_turnaround(hike_until("14:00"), every_kilometer([0, 5]))
     == turn(station(1), "12:15", "13:14", "12:31")
+}
+
+fn resting_until(sunset: Str, length: resting.Span, interval: resting.Span) -> Hike {
+  Hike { ..hike_until(sunset), rests: Rests { length, interval } }
+}
+
+test "minutes are left to spare where another meter would bring another rest" {
+  // Each way takes exactly an hour, at a track point and between two.
+  hike = resting_until("14:50", 10, 60)
+  expect last_safe_turnaround(hike, every_kilometer([0, 0, 0, 0, 0, 0]))
+    == turn(station(4), "13:00", "13:20", "14:00")
+  long_leg = [Station { distance: 0, elevation: 0 }, Station { distance: 9_000_000, elevation: 0 }]
+  expect last_safe_turnaround(hike, long_leg)
+    == turn(meters_past(0, 4000), "13:00", "13:20", "14:00")
+}
+
+test "each way counts its own walking, with the time for hills" {
+  // It takes 42 minutes down, with one rest, and 90 up, with two. The two together would have four.
+  expect last_safe_turnaround(resting_until("18:00", 5, 30), every_kilometer([600, 300, 0]))
+    == turn(station(2), "12:47", "15:50", "14:27", rested: 15)
 }
 
 test "no point is safe when there's no daylight to spare, or the sun has already set" {
@@ -86,4 +106,6 @@ test "the largest margin, rates and leg don't overflow" {
   expect last_safe_turnaround(Hike { ..hike, margin: Int.max_value() }, profile) is none
   pace = Pace { level: most, climb: most, descent: most }
   expect last_safe_turnaround(Hike { ..hike, pace }, profile) is none
+  rests = Rests { length: 1440, interval: 1 }
+  expect last_safe_turnaround(Hike { ..hike, pace, rests }, profile) is none
 }

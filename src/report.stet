@@ -8,7 +8,7 @@ pub fn turnaround(hike: Hike, track: Track, profile: [Station], turn: Turnaround
   point = trail.point_at(track.points, profile, turn.place)
   daylight_left = hike.sunset.minute - turn.back_at.minute
   (climb, descent) = meters_up_and_down(profile, turn.place)
-  rest = if hike.stay == 0 { "without a rest" } else { "with {hike.stay} min of rest" }
+  rest = if turn.rested == 0 { "without a rest" } else { "with {turn.rested} min of rest" }
   """
     Turn around at  {location(point)} ({which_point(turn.place, profile.size)})
     Distance        {kilometers(turn.place.distance(profile))} along the trail
