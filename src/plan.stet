@@ -1,4 +1,6 @@
 // Chooses the turnaround on an elevation profile, and sees how much it rests on the filter.
+part timetable
+
 import ./clock { ClockTime }
 import ./resting { Rests, minutes_rested }
 import ./walking {

@@ -109,3 +109,54 @@ test "the largest margin, rates and leg don't overflow" {
   rests = Rests { length: 1440, interval: 1 }
   expect last_safe_turnaround(Hike { ..hike, pace, rests }, profile) is none
 }
+
+fn timetable_every(meters: Int, hike: Hike, profile: [Station]) -> List<Row> {
+  turnaround = last_safe_turnaround(hike, profile) else panic("the test's hike has a turnaround")
+  timetable(hike, profile, turnaround.place, meters)
+}
+
+fn row(place: Place, reach_at: Str, turn_by: Str, homeward_at: Str) -> Row {
+  Row { place, reach_at: at(reach_at), turn_by: at(turn_by), homeward_at: at(homeward_at) }
+}
+
+test "a rest that falls due at a row comes after it, on each of the three ways" {
+  hike = Hike { ..resting_until("18:00", 10, 30), stay: 20 }
+  expect timetable_every(2000, hike, every_kilometer([0, 0, 0, 0, 0, 0, 0])) == [
+    row(station(2), "12:30", "17:00", "15:20"),
+    row(station(4), "13:10", "16:20", "14:40"),
+    row(station(6), "13:50", "15:40", "14:10"),
+  ]
+}
+
+test "a multiple has to be below the turnaround's whole meters" {
+  short_trail = [
+    Station { distance: 0, elevation: 0 },
+    Station { distance: 2_000_999, elevation: 0 },
+  ]
+  expect timetable_every(1000, hike_until("18:00"), short_trail).map(each_row => each_row.place)
+    == [meters_past(0, 1000), station(1)]
+  expect timetable_every(each(2000, Int.max_value()), hike_until("18:00"), short_trail).size == 1
+  expect timetable_every(1999, hike_until("18:00"), short_trail).size == 2
+}
+
+test "of several points at a multiple, the last one counts" {
+  // The cliff takes 6 minutes down and 30 up.
+  cliff = [(0, 300), (1000, 300), (1000, 0), (2000, 0)].map(((meters, height)) => {
+    Station { distance: meters * 1000, elevation: height * 1000 }
+  })
+
+  expect timetable_every(1000, hike_until("18:00"), cliff)
+    == [row(station(2), "12:21", "16:45", "12:51"), row(station(3), "12:36", "16:30", "12:36")]
+}
+
+test "the way home between two places on one leg is exact" {
+  // The leg climbs 1 mm in 3, so a meter of it takes 48,333,333.3 ticks up and 21,666,666.7 down.
+  // From 1,000 m to 400 m is exactly 13 minutes, so no rest comes before that row.
+  slope = [
+    Station { distance: 0, elevation: 0 },
+    Station { distance: 3_000_000, elevation: 1_000_000 },
+  ]
+
+  rows = timetable(resting_until("18:00", 5, 13), slope, meters_past(0, 1000), 400)
+  expect rows[0].homeward_at == at("13:16")
+}

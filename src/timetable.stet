@@ -1,0 +1,113 @@
+// The times at even distances along the way to the turnaround, for the hiker to carry.
+part of plan
+
+// The times are rounded down.
+pub data Row {
+  place: Place,
+  reach_at: ClockTime,
+  turn_by: ClockTime,      // The latest time to start for home from here, freshly rested.
+  homeward_at: ClockTime,  // When the hiker is here again, if they keep to the plan.
+}
+
+// Returns a row for each multiple of `spacing` meters on the way to `end`, and then one for `end`.
+pub fn timetable(hike: Hike, profile: [Station], end: Place, spacing: Int) -> List<Row> {
+  proved require every at in 1..profile.size { profile[at - 1].distance <= profile[at].distance }
+  proved require is_safe_turnaround(hike, profile, end), profile[0].distance == 0, spacing >= 1
+
+  // The multiples are all those above 0 and below the turnaround's whole meters.
+  claim (result.size - 1) * spacing < distance_to(profile, end) / 1000 <= result.size * spacing
+  claim result[result.size - 1].place == end
+  claim every at in 0..result.size - 1 {
+    is_last_place_at(profile, result[at].place, (at + 1) * spacing * 1000)
+  }
+
+  claim every row in result { is_timed(row, end, hike, profile) }
+
+  trips = safe_trips(hike, profile)
+  multiples = (end.distance(profile) / 1000 - 1) / spacing
+  var rows = List<Row>()
+  for at in 0..multiples {
+    rows.push(row_at(place_at((at + 1) * spacing * 1000, profile), end, trips, hike, profile))
+  }
+
+  rows.push(row_at(end, end, trips, hike, profile))
+  rows
+}
+
+// Of several stations at that distance, it's the last.
+spec fn is_last_place_at(profile: [Station], place: Place, distance: Int) -> Bool {
+  is_on_trail(profile, place)
+    and distance_to(profile, place) == distance
+    and every later in place.index + 1..profile.size { profile[later].distance > distance }
+}
+
+fn place_at(distance: walking.Distance, profile: [Station]) -> Place {
+  index = profile.partition_point(station => station.distance <= distance) - 1
+  Place { index, past: distance - profile[index].distance }
+}
+
+spec fn is_timed(row: Row, end: Place, hike: Hike, profile: [Station]) -> Bool {
+  home = time_home(hike, profile, row.place)
+  0 <= arrival(hike, profile, row.place) - ticks(row.reach_at.minute) < ticks(1)
+    and keeps_margin(hike, ticks(row.turn_by.minute) + home)
+    and not keeps_margin(hike, ticks(row.turn_by.minute + 1) + home)
+    and 0 <= homeward(hike, profile, end, row.place) - ticks(row.homeward_at.minute) < ticks(1)
+}
+
+// When a hiker who stayed at `end` is back at `place`, rounded down to a tick. The walking is
+// counted in ticks that are cut into the parts of both places, so that it's exact.
+spec fn homeward(hike: Hike, profile: [Station], end: Place, place: Place) -> Int {
+  tick = parts(profile, end) * parts(profile, place)
+  out = exact_out(hike.pace, profile, end) * parts(profile, place)
+  back = exact_home(hike.pace, profile, end) * parts(profile, place)
+    - exact_home(hike.pace, profile, place) * parts(profile, end)
+  rested = minutes_rested(hike.rests, way_out(hike.pace, profile, end))
+    + hike.stay
+    + minutes_rested(hike.rests, back.ceil_div(tick))
+  ticks(hike.start.minute + rested) + (out + back).floor_div(tick)
+}
+
+spec fn exact_out(pace: Pace, profile: [Station], place: Place) -> Int {
+  ticks_out(pace, profile, place.index) * parts(profile, place)
+    + leg_out(pace, profile, place) * place.past
+}
+
+spec fn exact_home(pace: Pace, profile: [Station], place: Place) -> Int {
+  ticks_home(pace, profile, place.index) * parts(profile, place)
+    + leg_home(pace, profile, place) * place.past
+}
+
+fn row_at(place: Place, end: Place, trips: [Trip], hike: Hike, profile: [Station]) -> Row {
+  times = times_at(place, trips[place.index], hike, profile)
+  here = exact_trip(place, trips[place.index], hike.pace, profile)
+  far = exact_trip(end, trips[end.index], hike.pace, profile)
+
+  // Both places can be partway along a leg, and rounding each first could lose a minute or a rest.
+  tick = far.parts * here.parts
+  out = far.out * here.parts
+  back = far.home * here.parts - here.home * far.parts
+  rested = resting.minutes_during(hike.rests, -(-far.out).floor_div(far.parts))
+    + hike.stay
+    + resting.minutes_during(hike.rests, -(-back).floor_div(tick))
+  homeward_at = (hike.start.minute + rested) * ticks_per_minute + (out + back).floor_div(tick)
+  Row {
+    place,
+    reach_at: minute_down(times.arrival),
+    turn_by: minute_down(times.last_start_home),
+    homeward_at: minute_down(homeward_at),
+  }
+}
+
+// The walking to a place and home from it, in ticks that are each cut into `parts`.
+data ExactTrip { out: i128, home: i128, parts: i128 }
+
+// Takes the trip to the place's station.
+fn exact_trip(place: Place, trip: Trip, pace: Pace, profile: [Station]) -> ExactTrip {
+  (from, to) = place.leg(profile)
+  length = i128(if place.past == 0 { 1 } else { to.distance - from.distance })
+  ExactTrip {
+    out: trip.out * length + pace.ticks(from, to) * place.past,
+    home: trip.home * length + pace.ticks(to, from) * place.past,
+    parts: length,
+  }
+}
