@@ -17,6 +17,9 @@ const output_lost: u8 = 3
 type LevelRate = Minutes where it > 0, "must be more than 0"
 type HillMeters = Int where 1 <= it <= 11_000  // No two elevations are further apart.
 
+// In kilometers, so its units are meters.
+type Spacing = Decimal(3) where it >= 0.1, "must be at least 0.1"
+
 const default_min_hill: HillMeters = 10
 const doubtful_min_hill: HillMeters = 3  // From here to the default, it could be a hill or jitter.
 
@@ -33,6 +36,7 @@ data Options {
   rest: Span?,            // minutes that each rest takes
   rest_every: Span?,      // minutes of walking before each rest
   stay: plan.Stay?,       // minutes at the turnaround (one rest by default, or else 0)
+  timetable: Spacing?,    // also print your times at every multiple of this distance
 }
   where rest is none or rest_every is not none, "--rest needs --rest-every",
     rest_every is none or rest is not none, "--rest-every needs --rest"
@@ -47,7 +51,8 @@ Options is cli.Cli {
   descent as "--descent MINUTES",
   rest as "--rest MINUTES",
   rest_every as "--rest-every MINUTES",
-  stay as "--stay MINUTES"
+  stay as "--stay MINUTES",
+  timetable as "--timetable KM"
 }
 
 fn Options.hike(self) -> plan.Hike {
@@ -137,8 +142,28 @@ fn main() -> u8 {
     any plan.last_safe_turnaround(asked, _) returned choice { asked == hike and choice is none }
   }
 
+  // So is the timetable, at the spacing that was asked for.
+  claim before plan.timetable(hike, profile, end, spacing) {
+    (any cli.read<Options>(_, _, _, _, _) returned options { options.timetable?.units == spacing })
+      and any plan.last_safe_turnaround(asked, stations) returned choice {
+        asked == hike and stations == profile and choice?.place == end
+      }
+  }
+
+  claim before report.timetable(profile, rows) {
+    any plan.timetable(_, stations, _, _) returned made { stations == profile and made == rows }
+  }
+
   claim if result == found {
-    any report.turnaround(_, _, _, _) returned answer { io.printed() == answer.bytes }
+    any cli.read<Options>(_, _, _, _, _) returned options {
+      any report.turnaround(_, _, _, _) returned answer {
+        if options.timetable is none {
+          io.printed() == answer.bytes
+        } else {
+          any report.timetable(_, _) returned rows { io.printed() == answer.bytes + rows.bytes }
+        }
+      }
+    }
   }
 
   claim if result == none_is_safe {
@@ -176,7 +201,15 @@ fn main() -> u8 {
   }
 
   (answer, exit_code) = match choice {
-    some(turn) => (report.turnaround(hike, track, profile, turn), found)
+    some(turn) => {
+      var text = report.turnaround(hike, track, profile, turn)
+      if options.timetable is some(spacing) {
+        rows = plan.timetable(hike, profile, turn.place, spacing.units)
+        text.add(report.timetable(profile, rows))
+      }
+
+      (text, found)
+    }
     none => (report.no_turnaround(hike), none_is_safe)
   }
 

@@ -373,6 +373,86 @@ test "bad rests are refused" with scenarios {
   })
 }
 
+test "the timetable has a row for each multiple, right-aligned, and one for the turnaround"
+    with scenarios {
+  with_tool(() => {
+    stdout = """
+      Turn around at  46.10792, 8.00000, elevation 500 m (between track points 1 and 2 of 2)
+      Distance        12.000 km along the trail
+      Reach it at     12:44, after 0 m up and 0 m down
+      Turn back by    13:31 at the latest
+      Back at         15:58 with 70 min of rest, 47 min before sunset
+
+       4.000 km  reach 10:48  turn back by 15:27  homeward 15:00
+       8.000 km  reach 11:46  turn back by 14:29  homeward 14:02
+      12.000 km  reach 12:44  turn back by 13:31  homeward 13:14
+
+      """
+    expect run_on(plain, "--start 10:00 --rest 10 --rest-every 48 --stay 30 --timetable 4")
+      == CommandResult { stdout }
+  })
+}
+
+test "a day can have rests planned and take none" with scenarios {
+  with_tool(() => {
+    stdout = """
+      Turn around at  46.04497, 8.00000, elevation 500 m (between track points 1 and 2 of 2)
+      Distance        5.000 km along the trail
+      Reach it at     14:00, after 0 m up and 0 m down
+      Turn back by    14:15 at the latest
+      Back at         15:00 without a rest, 45 min before sunset
+
+      2.500 km  reach 13:30  turn back by 14:45  homeward 14:30
+      5.000 km  reach 14:00  turn back by 14:15  homeward 14:00
+
+      """
+    expect run_on(plain, "--sunset 15:45 --rest 10 --rest-every 60 --stay 0 --timetable 2.5")
+      == CommandResult { stdout }
+  })
+}
+
+test "the timetable times the hills each way, and needs no rests" with scenarios {
+  with_tool(() => {
+    stdout = """
+      Turn around at  46.02000, 8.00000, elevation 1100 m (track point 3 of 3, the trail's end)
+      Distance        2.223 km along the trail
+      Reach it at     13:42, after 150 m up and 50 m down
+      Turn back by    15:40 at the latest
+      Back at         14:18 without a rest, 147 min before sunset
+
+      1.000 km  reach 13:25  turn back by 16:00  homeward 14:02
+      2.000 km  reach 13:39  turn back by 15:44  homeward 13:46
+      2.223 km  reach 13:42  turn back by 15:40  homeward 13:42
+
+      """
+    expect run_on(["46 8 1000", "46.01 8 1150", "46.02 8 1100"], "--timetable 1")
+      == CommandResult { stdout }
+  })
+}
+
+test "with no turnaround there's no timetable" with scenarios {
+  with_tool(() => {
+    limits = "sunset at 16:45, a margin of 30 min and a stay of 15 min"
+    stdout = "No safe turnaround: a start at 16:00 leaves no time to walk, with {limits}.\n"
+    expect run_on(plain, "--start 16:00 --rest 15 --rest-every 60 --timetable 1")
+      == CommandResult { exit_code: 1, stdout }
+  })
+}
+
+test "the timetable's spacing is at least 0.1 km, with up to three places" with scenarios {
+  with_tool(() => {
+    for km in ["0.099", "0", "-1"] {
+      expect run_on(plain, "--timetable {km}")
+        == refusal("--timetable: must be at least 0.1 (see --help)")
+    }
+
+    expect run_on(plain, "--timetable 0.1001")
+      == refusal("--timetable has to be a number with at most 3 decimal places (see --help)")
+    expect run_on(plain, "--timetable 0.1").stdout.count("homeward") == 82
+    expect run_on(plain, "--timetable 9223372036854775.807").stdout.count("homeward") == 1
+  })
+}
+
 // In meters.
 data Waymark { along: F64, height: F64 }
 
@@ -553,7 +633,15 @@ fn request_for(fixes: [Fix], edit rng: random.Rng) -> Request {
       model.Rests { minutes: 1 + rng.below(15), after_each: 1 + rng.below([3, 30][rng.below(2)]) }
     },
     stay: if rng.below(2) == 0 { none } else { [0, 1, rng.below(60)][rng.below(3)] },
+    timetable: if rng.below(2) == 0 {
+      none
+    } else {
+      [100, 250, 100 + rng.below(900)][rng.below(3)]
+    },
   }
+
+  // At a round pace, rests often fall due exactly at a row or at the turnaround.
+  if rng.below(4) == 0 { request.pace = [10_000, 12_000, 20_000][rng.below(3)] }
 
   if model.flaw(fixes, request) is not none { return request }
   way = model.survey(fixes, request.min_hill)[..1 + rng.below(fixes.size)]
@@ -573,6 +661,7 @@ fn as_options(request: Request) -> Text {
   }
 
   if request.stay is some(minutes) { options += " --stay {minutes}" }
+  if request.timetable is some(meters) { options += " --timetable {decimal(meters, 3)}" }
   options
 }
 

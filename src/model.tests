@@ -3,7 +3,8 @@
 // The position is in hundred-thousandths of a degree, and the elevation in tenths of a meter.
 pub data Fix { north: Int, east: Int, elevation: Int?, starts_segment: Bool }
 
-// The times are in minutes, the rates in thousandths of a minute, and the hill in meters.
+// The times are in minutes, the rates in thousandths of a minute, and the hill and the timetable's
+// spacing in meters.
 pub data Request {
   start: Int,
   sunset: Int,
@@ -14,6 +15,7 @@ pub data Request {
   min_hill: Int?,
   rests: Rests?,
   stay: Int?,
+  timetable: Int?,
 }
 
 pub data Rests { minutes: Int, after_each: Int }
@@ -256,6 +258,45 @@ fn describe(fixes: [Fix], stop: Stop, scale: Int) -> Text {
 
 fn kilometers(millimeters: Int) -> Text { "{decimal(millimeters / 1000, 3)} km" }
 
+// When the hiker who stayed at the end of `whole` is back at the end of `near`.
+fn homeward(whole: Way, near: Way, request: Request) -> Int {
+  per_minute = i128(minute) * whole.scale * near.scale
+  out = i128(whole.out(request)) * near.scale
+  back = i128(whole.home(request)) * near.scale - i128(near.home(request)) * whole.scale
+  rested = whole.rest_out(request)
+    + request.minutes_at_turnaround()
+    + request.minutes_resting(back, per_minute)
+  request.start + rested + Int((out + back) / per_minute)
+}
+
+fn timetable(spots: [Spot], turnaround: Stop, request: Request) -> Text {
+  spacing = request.timetable else return ""
+  end = spots[turnaround.point].distance + turnaround.past
+  var stops = List<Stop>(), meters = spacing
+  while meters < end / 1000 {
+    point = spots.count(spot => spot.distance <= meters * 1000) - 1
+    stops.push(Stop { point, past: meters * 1000 - spots[point].distance })
+    meters += spacing
+  }
+
+  whole = way_to(spots, turnaround)
+  var text = "\n"
+  for stop in stops + [turnaround] {
+    way = way_to(spots, stop)
+    distance = kilometers(spots[stop.point].distance + stop.past)
+    columns: List<Text> = [
+      " ".repeat(kilometers(end).size - distance.size) + distance,
+      "reach {clock(way.reach_at(request))}",
+      "turn back by {clock(way.turn_by(request))}",
+      "homeward {clock(homeward(whole, way, request))}",
+    ]
+
+    text += columns.join("  ") + "\n"
+  }
+
+  text
+}
+
 // Returns the exit code, and all that's printed on standard output.
 pub fn answer(fixes: [Fix], request: Request) -> (u8, Text) {
   spots = survey(fixes, request.min_hill)
@@ -275,7 +316,7 @@ pub fn answer(fixes: [Fix], request: Request) -> (u8, Text) {
       Back at         {clock(back_at)} {rest}, {request.sunset - back_at} min before sunset
 
       """
-    return (0, lines)
+    return (0, lines + timetable(spots, stop, request))
   }
 
   reason = "a start at {clock(request.start)} leaves no time to walk"

@@ -1,6 +1,6 @@
 // Words the answer for the hiker.
 import ./gpx { Track, TrackPoint }
-import ./plan { Hike, Turnaround }
+import ./plan { Hike, Row, Turnaround }
 import ./trail
 import ./walking { Distance, Place, Station, climb_to, descent_to, is_on_trail, share_down }
 
@@ -17,6 +17,19 @@ pub fn turnaround(hike: Hike, track: Track, profile: [Station], turn: Turnaround
     Back at         {turn.back_at} {rest}, {daylight_left} min before sunset
 
     """
+}
+
+// Starts with an empty line, to stand apart from the turnaround's lines.
+pub fn timetable(profile: [Station], rows: [Row]) -> Text {
+  width = kilometers(rows[rows.size - 1].place.distance(profile)).size
+  var text = "\n"
+  for row in rows {
+    distance = kilometers(row.place.distance(profile)).pad_start(width)
+    text.add("{distance}  reach {row.reach_at}  turn back by {row.turn_by}")
+    text.add("  homeward {row.homeward_at}\n")
+  }
+
+  text
 }
 
 pub fn no_turnaround(hike: Hike) -> Text {
