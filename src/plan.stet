@@ -1,5 +1,5 @@
 // Chooses the turnaround on an elevation profile, and sees how much it rests on the filter.
-part timetable
+part timetable, proofs/plan
 
 import ./clock { ClockTime }
 import ./resting { Rests, minutes_rested }
@@ -164,16 +164,19 @@ pub fn last_safe_turnaround(hike: Hike, profile: [Station]) -> Turnaround? {
   claim if result is some(turn) { turn.rested == rests_and_stay(hike, profile, turn.place) }
 
   trips = safe_trips(hike, profile)
+  prove every other: Place {
+    if is_safe_turnaround(hike, profile, other) { other.index < trips.size }
+  } by {
+    if is_on_trail(profile, other) {
+      farther_is_later(hike, profile, Place { index: other.index, past: 0 }, other)
+    }
+  }
+
   trip = try trips.last()
   place = farthest_from(trips.size - 1, trip, hike, profile)
   if place.distance(profile) < walking.shortest_hike { return none }
   times = times_at(place, trip, hike, profile)
-  proof shares_add_up(
-    profile,
-    place,
-    leg_out(hike.pace, profile, place),
-    leg_home(hike.pace, profile, place),
-  )
+  proof ways_add_up(hike, profile, place)
   Turnaround {
     place,
     reach_at: minute_down(times.arrival),
@@ -214,12 +217,6 @@ fn times_at(place: Place, trip: Trip, hike: Hike, profile: [Station]) -> Times {
   }
 }
 
-// Rounding the two ways apart never puts the time to turn back before the arrival.
-proof fn shares_add_up(profile: [Station], place: Place, out: Int, home: Int) {
-  claim share_down(profile, place, out) + share_up(profile, place, home)
-    <= share_up(profile, place, out + home)
-}
-
 // Goes on from the last station that's safe to the last whole meter of its leg that's safe. If
 // there isn't one, it stays at the station.
 fn farthest_from(index: Size, trip: Trip, hike: Hike, profile: [Station]) -> Place {
@@ -241,17 +238,48 @@ fn farthest_from(index: Size, trip: Trip, hike: Hike, profile: [Station]) -> Pla
 
   // There's no time for even a millimeter. Past this test, adding the two ways can't overflow.
   (out, home) = (hike.pace.ticks(from, to), hike.pace.ticks(to, from))
-  if out > hike.deadline() * (to.distance - from.distance) - home { return farthest }
+  if out > hike.deadline() * (to.distance - from.distance) - home {
+    prove every other: Place {
+      if other.index == index and is_on_trail(profile, other) and other.past > 0 {
+        not keeps_margin(hike, homecoming(hike, profile, other))
+      }
+    } by {
+      too_slow_to_start(hike, profile, other, hike.deadline())
+    }
+
+    return farthest
+  }
 
   // Each rest makes the time jump, but going farther never gets the hiker back sooner.
   var low = from.distance / 1000 + 1, high = to.distance.ceil_div(1000)
   while low < high {
+    invariant farthest.index == index and is_station_or_whole_meter(profile, farthest)
+    invariant farthest.past == 0 or keeps_margin(hike, homecoming(hike, profile, farthest))
+    invariant from.distance < low * 1000 and (high - 1) * 1000 < to.distance
+    invariant (low - 1) * 1000 <= distance_to(profile, farthest)
+    invariant every other: Place {
+      if other.index == index
+          and is_on_trail(profile, other)
+          and other.past > 0
+          and keeps_margin(hike, homecoming(hike, profile, other)) {
+        distance_to(profile, other) < high * 1000
+      }
+    }
+
     meter = low + (high - low) / 2
     place = Place { index, past: meter * 1000 - from.distance }
     if times_at(place, trip, hike, profile).homecoming <= hike.deadline() {
       farthest = place
       low = meter + 1
     } else {
+      prove every other: Place {
+        if other.index == index and is_on_trail(profile, other) and other.past >= place.past {
+          homecoming(hike, profile, place) <= homecoming(hike, profile, other)
+        }
+      } by {
+        farther_is_later(hike, profile, place, other)
+      }
+
       high = meter
     }
   }
@@ -275,6 +303,15 @@ fn safe_trips(hike: Hike, profile: [Station]) -> List<Trip> {
   }
 
   allowed = hike.deadline() - i128(hike.start.minute + hike.stay) * ticks_per_minute
+  prove every far in 0..profile.size {
+    every near in 0..=far {
+      homecoming(hike, profile, Place { index: near, past: 0 })
+        <= homecoming(hike, profile, Place { index: far, past: 0 })
+    }
+  } by {
+    farther_is_later(hike, profile, Place { index: near, past: 0 }, Place { index: far, past: 0 })
+  }
+
   if profile.is_empty() or allowed < 0 { return [] }
   var trips: List<Trip> = [Trip { out: 0, home: 0 }]
   for index in 1..profile.size {

@@ -9,6 +9,8 @@ pub data Rests { length: Span, interval: Span }
 // The minutes of rest before the end of a walk of so many ticks. A rest that falls due just at its
 // end isn't one of them, so a walk that has part of a tick can be rounded up.
 pub spec fn minutes_rested(rests: Rests?, walked: Int) -> Int {
+  claim result >= 0
+
   some(Rests { length, interval }) = rests else return 0
   stretches = walked.ceil_div(interval * ticks_per_minute)
   max(stretches - 1, 0) * length
@@ -20,6 +22,19 @@ pub proof fn rests_fall_due(rests: Rests, walked: Int, nth: Int) {
 
   claim (minutes_rested(rests, walked) >= nth * rests.length)
     == (walked > nth * rests.interval * ticks_per_minute)
+}
+
+pub proof fn longer_rests_more(rests: Rests?, shorter: Int, longer: Int) {
+  require shorter <= longer
+
+  claim minutes_rested(rests, shorter) <= minutes_rested(rests, longer)
+}
+
+// Counting from 0 again partway never adds a rest, even if both parts are rounded up.
+pub proof fn a_break_saves_rests(rests: Rests?, first: Int, second: Int, whole: Int) {
+  require first <= whole, second <= whole, first + second <= whole + 1
+
+  claim minutes_rested(rests, first) + minutes_rested(rests, second) <= minutes_rested(rests, whole)
 }
 
 pub fn minutes_during(rests: Rests?, walked: i128) -> i128 {

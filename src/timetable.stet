@@ -23,10 +23,24 @@ pub fn timetable(hike: Hike, profile: [Station], end: Place, spacing: Int) -> Li
 
   claim every row in result { is_timed(row, end, hike, profile) }
 
+  // A hiker who keeps to the plan never finds that it's past the time to turn back.
+  claim every row in result { is_in_order(row, hike) }
+
+  // The way home starts when the stay ends.
+  claim result.last() is some(row) and row.homeward_at.minute == row.reach_at.minute + hike.stay
+
   trips = safe_trips(hike, profile)
+  proof farther_is_later(hike, profile, Place { index: end.index, past: 0 }, end)
   multiples = (end.distance(profile) / 1000 - 1) / spacing
   var rows = List<Row>()
   for at in 0..multiples {
+    invariant rows.size == at
+    invariant every i, row in rows {
+      is_last_place_at(profile, row.place, (i + 1) * spacing * 1000)
+    }
+
+    invariant every row in rows { is_timed(row, end, hike, profile) and is_in_order(row, hike) }
+
     rows.push(row_at(place_at((at + 1) * spacing * 1000, profile), end, trips, hike, profile))
   }
 
@@ -42,16 +56,28 @@ spec fn is_last_place_at(profile: [Station], place: Place, distance: Int) -> Boo
 }
 
 fn place_at(distance: walking.Distance, profile: [Station]) -> Place {
+  proved require every at in 1..profile.size { profile[at - 1].distance <= profile[at].distance }
+  proved require profile.size > 0,
+    profile[0].distance <= distance < profile[profile.size - 1].distance
+
+  claim is_last_place_at(profile, result, distance)
+
   index = profile.partition_point(station => station.distance <= distance) - 1
   Place { index, past: distance - profile[index].distance }
 }
 
 spec fn is_timed(row: Row, end: Place, hike: Hike, profile: [Station]) -> Bool {
+  opaque
+
   home = time_home(hike, profile, row.place)
   0 <= arrival(hike, profile, row.place) - ticks(row.reach_at.minute) < ticks(1)
     and keeps_margin(hike, ticks(row.turn_by.minute) + home)
     and not keeps_margin(hike, ticks(row.turn_by.minute + 1) + home)
     and 0 <= homeward(hike, profile, end, row.place) - ticks(row.homeward_at.minute) < ticks(1)
+}
+
+spec fn is_in_order(row: Row, hike: Hike) -> Bool {
+  row.reach_at.minute + hike.stay <= row.homeward_at.minute <= row.turn_by.minute
 }
 
 // When a hiker who stayed at `end` is back at `place`, rounded down to a tick. The walking is
@@ -78,6 +104,21 @@ spec fn exact_home(pace: Pace, profile: [Station], place: Place) -> Int {
 }
 
 fn row_at(place: Place, end: Place, trips: [Trip], hike: Hike, profile: [Station]) -> Row {
+  proved require is_safe_turnaround(hike, profile, end)
+  proved require is_on_trail(profile, place), is_no_farther(place, end)
+  proved require end.index < trips.size, trips.size <= profile.size
+  proved require every index, trip in trips { is_trip_to(index, trip, hike.pace, profile) }
+
+  claim result.place == place and is_timed(result, end, hike, profile)
+  claim is_in_order(result, hike)
+  claim if place == end {
+    result.homeward_at.minute == result.reach_at.minute + hike.stay
+  }
+
+  proof farther_is_later(hike, profile, place, end)
+  proof ways_add_up(hike, profile, place)
+  proof homeward_is_in_time(hike, profile, end, place)
+  proof exact_times_round(hike.pace, profile, end)
   times = times_at(place, trips[place.index], hike, profile)
   here = exact_trip(place, trips[place.index], hike.pace, profile)
   far = exact_trip(end, trips[end.index], hike.pace, profile)
@@ -103,6 +144,12 @@ data ExactTrip { out: i128, home: i128, parts: i128 }
 
 // Takes the trip to the place's station.
 fn exact_trip(place: Place, trip: Trip, pace: Pace, profile: [Station]) -> ExactTrip {
+  proved require is_on_trail(profile, place), is_trip_to(place.index, trip, pace, profile)
+
+  claim result.out == exact_out(pace, profile, place)
+    and result.home == exact_home(pace, profile, place)
+  claim result.parts == parts(profile, place) and result.parts >= 1
+
   (from, to) = place.leg(profile)
   length = i128(if place.past == 0 { 1 } else { to.distance - from.distance })
   ExactTrip {
