@@ -253,8 +253,6 @@ fn farthest_from(index: Size, trip: Trip, hike: Hike, profile: [Station]) -> Pla
   // Each rest makes the time jump, but going farther never gets the hiker back sooner.
   var low = from.distance / 1000 + 1, high = to.distance.ceil_div(1000)
   while low < high {
-    invariant farthest.index == index and is_station_or_whole_meter(profile, farthest)
-    invariant farthest.past == 0 or keeps_margin(hike, homecoming(hike, profile, farthest))
     invariant from.distance < low * 1000 and (high - 1) * 1000 < to.distance
     invariant (low - 1) * 1000 <= distance_to(profile, farthest)
     invariant every other: Place {

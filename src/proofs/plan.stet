@@ -16,6 +16,8 @@ proof fn farther_is_later(hike: Hike, profile: [Station], near: Place, far: Plac
   spec pace = hike.pace
   spec (near_out, near_home) = (leg_out(pace, profile, near), leg_home(pace, profile, near))
   spec (far_out, far_home) = (leg_out(pace, profile, far), leg_home(pace, profile, far))
+
+  // Each place's times lie between those of the stations on either side of it.
   share_is_within(profile, far, far_out)
   share_is_within(profile, far, far_home)
   share_is_within(profile, far, far_out + far_home)
@@ -23,10 +25,13 @@ proof fn farther_is_later(hike: Hike, profile: [Station], near: Place, far: Plac
   share_is_within(profile, near, near_home)
   share_is_within(profile, near, near_out + near_home)
   if near.index < far.index {
+    // The way to the far place has the whole of the near one's leg.
     legs_add_up(pace, profile, near.index, far.index)
   } else if near.past > 0 {
     share_grows(profile, near, far, far_out)
     share_grows(profile, near, far, far_home)
+
+    // The round trip is rounded as one, so it needs its own step.
     share_grows(profile, near, far, far_out + far_home)
   }
 
@@ -70,7 +75,6 @@ proof fn ways_add_up(hike: Hike, profile: [Station], place: Place) {
   spec (out, home) = (leg_out(hike.pace, profile, place), leg_home(hike.pace, profile, place))
   prove share_down(profile, place, out) + share_up(profile, place, home)
     <= share_up(profile, place, out + home)
-  share_is_within(profile, place, out)
 }
 
 // A hiker who keeps to the plan is back at a place in time to start afresh from it.
@@ -171,14 +175,6 @@ proof fn difference_rounds(whole: Int, p: Int, left: Int, q: Int) {
 
   prove whole * q <= whole.ceil_div(p) * p * q
   prove left * p > (left.ceil_div(q) - 1) * q * p
-  prove exact < (rounded + 1) * (p * q)
-  quotient_is_below(exact, p * q, rounded + 1)
-}
-
-proof fn quotient_is_below(amount: Int, divisor: Int, limit: Int) {
-  require divisor >= 1, amount < limit * divisor
-
-  claim amount.floor_div(divisor) < limit and amount.ceil_div(divisor) <= limit
 }
 
 // If one millimeter of a leg takes until past the deadline, no place along it is safe.
@@ -188,6 +184,5 @@ proof fn too_slow_to_start(hike: Hike, profile: [Station], place: Place, deadlin
   spec leg = leg_out(hike.pace, profile, place) + leg_home(hike.pace, profile, place)
   claim if leg > deadline * parts(profile, place) { homecoming(hike, profile, place) > deadline }
 
-  prove leg * place.past >= leg
   prove share_up(profile, place, leg) * parts(profile, place) >= leg * place.past
 }
