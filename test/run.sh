@@ -11,12 +11,14 @@ awk 'BEGIN {
   print "</trkseg></trk></gpx>"
 }' > long.gpx
 
-# Takes the exit code to expect, the file and the sunset.
+# Takes the exit code to expect, the file, the sunset and any other options.
 run() {
-  code=0
-  "$PROGRAM" "$2" --start 08:00 --sunset "$3" --margin 30 --pace 12 --climb 10 --descent 2 \
-    2> err || code=$?
-  [ "$code" = "$1" ] || { echo "expected exit code $1, but got $code: $(cat err)" >&2; exit 1; }
+  wanted=$1 file=$2 sunset=$3 code=0
+  shift 3
+  "$PROGRAM" "$file" --start 08:00 --sunset "$sunset" --margin 30 --pace 12 --climb 10 --descent 2 \
+    "$@" 2> err || code=$?
+  [ "$code" = "$wanted" ] ||
+    { echo "expected exit code $wanted, but got $code: $(cat err)" >&2; exit 1; }
 }
 
 expect_text() {
@@ -29,6 +31,23 @@ expect_text out 'between track points 179865 and 179866 of 1000000'
 expect_text out '20.000 km along the trail'
 expect_text out '12:00, after 0 m up and 0 m down'
 expect_text err 'ups and downs under 10 m would add'
+
+# Three hours each way have two rests, and one meter more would bring a third.
+run 0 long.gpx 16:30 --rest 10 --rest-every 60 --stay 70 --timetable 0.1 > out
+expect_text out '15:50 with 110 min of rest, 40 min before sunset'
+expect_text out ' 0.100 km  reach 08:01  turn back by 15:58  homeward 15:48'
+expect_text out '15.000 km  reach 11:20  turn back by 12:40  homeward 12:30'
+[ "$(grep -c homeward out)" = 150 ]
+
+# The longest timetable there can be: a whole day at the fastest pace, to and fro across the Earth.
+awk 'BEGIN {
+  print "<gpx><trk><trkseg>"
+  for (i = 0; i <= 40; i++) printf "<trkpt lat=\"0\" lon=\"%d\"><ele>5</ele></trkpt>\n", i % 2 * 179
+  print "</trkseg></trk></gpx>"
+}' > far.gpx
+run 0 far.gpx 23:59 --start 00:00 --margin 0 --pace 0.001 --timetable 0.1 |
+  awk 'END { print NR - 6 " rows, to " $0 }' > out
+expect_text out '7195000 rows, to 719500.000 km  reach 11:59  turn back by 11:59  homeward 11:59'
 
 run 1 long.gpx 08:30 > out
 expect_text out 'No safe turnaround'
