@@ -29,7 +29,7 @@ None.
 - A point that leaves exactly the margin is safe.
 - When there's no turnaround, the reason given is always that the start leaves no time to walk. The
   sentence names the stay if that's above 0, even when it's only the default of one rest.
-- "Back at" says `with 70 min of rest` for the total of the rests and the stay, if that's above 0.
+- "Back at" says `without a rest` whenever the rests and the stay total 0, even with `--rest`.
 - At the same distance, a safe track point wins over a whole meter, and the last of several safe
   track points wins.
 - Where several track points share the distance of a timetable's row, the last one counts. The
@@ -39,8 +39,6 @@ None.
 - A coordinate is printed to five places, and has no minus sign if that rounds it to zero.
 - The pace must be more than 0. The margin and the times for climb and descent can't be negative.
   The three rates can have up to three decimal places.
-- `--rest` and `--rest-every` are whole minutes from 1 to 1440, and either one alone is refused.
-  `--stay` is whole minutes from 0 to 1440. `--timetable` is at least 0.1, with up to three places.
 - An elevation that's neither missing nor a number from -1,000 to 10,000 m gets the file refused, as
   does a position that isn't on the globe. A placeholder goes by its value, so -9999.0 is missing.
 - A file may be UTF-8, Latin-1, or UTF-16 with a byte-order mark. It's refused if its DOCTYPE has

@@ -23,13 +23,60 @@ prints
 | `--pace` | minutes per kilometer on level ground, such as `12.5` for 12 min 30 s |
 | `--climb`, `--descent` | minutes added per 100 m of climb, and of descent |
 | `--min-hill` | optional: a rise or fall of fewer meters than this is jitter. The default is 10 |
+| `--rest`, `--rest-every` | optional, and only together: whole minutes of each rest, and of the walking before each, from 1 to 1440 |
+| `--stay` | optional: whole minutes at the turnaround, from 0 to 1440. The default is one rest, or 0 without rests |
+| `--timetable` | optional: kilometers between the rows of a timetable, at least 0.1, with up to three decimal places |
 
 It exits with 0 if it found a point, 1 if it says that none is safe, 2 for a bad option or file, and
 3 if the answer couldn't be written.
 
+## A day with rests, and a timetable
+For ten minutes' rest after every fifty, a 20-minute lunch and a row for each kilometer,
+
+    tmp/turnaround example/gorge.gpx --start 13:00 --sunset 16:45 --margin 30 \
+      --pace 12 --climb 10 --descent 2 --rest 10 --rest-every 50 --stay 20 --timetable 1
+
+prints
+
+    Turn around at  46.53611, 7.99843, elevation 1251 m (between track points 19 and 20 of 31)
+    Distance        4.433 km along the trail
+    Reach it at     14:18, after 89 m up and 316 m down
+    Turn back by    14:38 at the latest
+    Back at         16:15 with 40 min of rest, 30 min before sunset
+
+    1.000 km  reach 13:15  turn back by 16:02  homeward 16:02
+    2.000 km  reach 13:30  turn back by 15:41  homeward 15:41
+    3.000 km  reach 13:45  turn back by 15:04  homeward 15:04
+    4.000 km  reach 14:11  turn back by 14:43  homeward 14:43
+    4.433 km  reach 14:18  turn back by 14:38  homeward 14:38
+
+The way out and the way home each count their walking from 0, time for hills included. A rest that
+falls due exactly on reaching a place comes after reaching it, and none is taken at the end of a way.
+The stay is taken even at the trail's end. "Reach it at" includes the rests on the way out, "Turn back
+by" allows for those on the way home, and "Back at" includes them all and the stay.
+
+There's a row for each multiple below the printed distance, and one for the turnaround. Its times are
+rounded down.
+- `reach` is when you get there on the way out.
+- `turn back by` is the last minute at which you can start home from there and keep your margin, with
+  no stay, and with your walking counted from 0 there.
+- `homeward` is when you get there on the way home, if you keep to the plan. For the turnaround, it's
+  when your stay ends.
+
+**If you're late,** your watch against a row's `reach` says by how much. Add that to the next row's
+`reach`, and go on only if that's still before the next row's `turn back by`. Otherwise turn back
+where you are, since it would be too late by the time you got there. Say that you pass 3 km at 14:15,
+30 minutes late. You'll be at 4 km at 14:41, in time for its 14:43. But you'd reach the turnaround at
+14:48, after its 14:38, so turn back at 4 km. If you're less late and get all the way, cut your stay
+short to leave by its `turn back by`.
+
+On the way home, go by `homeward`. There `turn back by` can be too generous, since it counts your
+walking from 0, and your next rest may be due sooner.
+
 ## Where it turns you around
 The turnaround is the farthest safe place among the track points and the whole meters of distance
-from the trailhead. It's at least 1 m out, and a shorter track is refused.
+from the trailhead, counting the rests and the stay. That can leave minutes to spare, where another
+meter would bring another rest. It's at least 1 m out, and a shorter track is refused.
 
 The ground between two points is taken as an even slope, even across a gap between segments. Part of
 a leg is timed by the filtered heights at its ends, and counts toward the meters up and down. Its
@@ -44,7 +91,8 @@ for a noisy recording.
 A file can't show whether low humps are real. So if you give no `--min-hill`, the walk to the
 turnaround and back is also timed as `--min-hill 3` would time it. If that's at least 10 minutes
 longer, a warning gives the difference, rounded up. It changes neither the answer nor the exit code.
-Giving any `--min-hill`, even 10, turns it off.
+Giving any `--min-hill`, even 10, turns it off. It compares walking time alone, so it doesn't count
+any further rest that the longer walk would bring.
 
 An elevation is missing if it's left out, empty, `NaN` in any letter case, -9999 or -32768. It's
 filled in on an even slope between its neighbors, or from the nearest one at either end of the
@@ -66,8 +114,8 @@ other heights is real.
   Its distance is rounded down.
 
 ## What's proved, and what's tested
-The proofs run from the track's points to the chosen turnaround. They're about runs that finish, and
-don't rule out a crash.
+The proofs run from the track's points to the chosen turnaround and its timetable. They're about runs
+that finish, and don't rule out a crash.
 
 **The profile,** which is the trail's distances and its filtered elevations:
 - It has a station for each track point. The distances are the running total of the legs, rounded up
@@ -92,23 +140,36 @@ hills, and real humps that are lower aren't timed at all.
 - It moves no elevation by as much as `--min-hill`, and a track whose elevations all differ by less
   than that comes out level.
 
-**The turnaround,** on that profile and at the pace given:
+**The turnaround,** on that profile and with the pace, rests and stay given:
 - The chosen place is a track point or a whole meter of the trail, at least 1 m out. It gets you back
   with the whole margin, even if you wait there until the time to turn back. That time is the last
-  minute that does.
+  minute that does, and is at least your stay after the time to reach it.
+- A way has its nth rest exactly when there's still walking to do after n times `--rest-every`. The
+  minutes of rest are those of both ways and the stay.
 - On the way home, what you went down is timed as a climb, and what you climbed as a descent.
 - No track point or whole meter beyond it is safe, and none is chosen only if none that's at least
   1 m out is safe.
 - The time to reach it is rounded down, and the time back is rounded up, by less than a minute.
 
+**The timetable,** on the same:
+- It has a row for each multiple above 0 and below the turnaround's whole meters, at the last track
+  point if several are there, and then one for the turnaround.
+- From any row, starting home at its `turn back by` and resting as planned leaves the whole margin,
+  and a minute later doesn't.
+- `reach` and `homeward` are the plan's exact times, rounded down by less than a minute. The last
+  row's `homeward` is the end of the stay.
+- If you keep to the plan, you're never at a row later than the minute of its `turn back by`, on
+  either way.
+
 **The warning of low hills:** if there's a turnaround and you gave no `--min-hill`, the same walk is
-timed on the profile at 3 m. The warning is issued if that's at least 10 minutes longer, and its
-number is the exact difference, rounded up.
+timed on the profile at 3 m. The warning is issued if that's at least 10 minutes more walking, and
+its number is the exact difference, rounded up.
 
 **The command** hands each step the result of the one before, along with your options as they were
 read. It plans no hike on a track whose elevations are all 0, unless `--climb` and `--descent` are
-both 0. If it exits with 0, other than for `--help`, it has printed the report on the chosen place.
-If it exits with 1, no place was safe, and it has printed the report of that.
+both 0. If it exits with 0, other than for `--help`, it has printed the report on the chosen place,
+and then its timetable if you asked for one. If it exits with 1, no place was safe, and it has printed
+only the report of that.
 
 **Only tested:**
 - Reading the options and the GPX file, and so leaving out waypoints and extensions, and refusing
@@ -117,10 +178,11 @@ If it exits with 1, no place was safe, and it has printed the report of that.
   unnoticed: a changed digit, points that were cut out or replaced by spaces, or text written from
   the middle of one point to the same place in another.
 - That the units agree with the options' minutes, kilometers and meters.
-- The words and numbers in the reports and warnings, including the position and elevation between
-  two points. Adding up the climb and descent is proved, but not that it's done as far as the right
-  place.
+- The words and numbers in the reports, the timetable and the warnings, including the position and
+  elevation between two points. Adding up the climb and descent is proved, but not that it's done as
+  far as the right place.
 - That a good file gets an answer at all, and that a warning is printed only when it's due.
 
 For those, all that the command prints is compared with a slow model, on drawn tracks that wander,
-stand still, jitter and lack elevations. It's also run on a track of a million points.
+stand still, jitter and lack elevations, with and without rests, a stay and a timetable. It's also run
+on a track of a million points, and for the longest timetable that the options allow.
