@@ -1,7 +1,13 @@
 # Notes
 
 ## Open questions
-None.
+- Should `--miles` show the nearest hundredth even where that's too far to be safe? The ticket asks
+  for the nearest, which can be 8 m beyond the place, and rules 1 and 8 outrank it. On level ground
+  with `--start 13:00 --sunset 15:45 --margin 30 --pace 12 --rest 30 --rest-every 60 --stay 0`, the
+  turnaround is at 3.107 mi. Walking to 3.11 mi brings a rest each way, and ends 15 minutes after
+  sunset. So wherever rounding up would cost any of the margin, the distance is rounded down, here to
+  3.10 mi. That's about half of the turnarounds that the daylight decides. A hiker who turns the
+  moment that a watch rounds up to the figure would be safe with the nearest, but not one with a map.
 
 ## Rules that must always hold
 1. If I turn around where and when it says, even between points, and take my rests and my stay as
@@ -18,6 +24,7 @@ None.
    or more of walking to the walk that I was given. Rests aren't counted in that.
 8. From any row of the timetable, if I turn back by its time and rest as planned, counting my walking
    from 0 there, I'm back with my whole margin.
+9. `--miles` changes neither the coordinates nor any time that's printed.
 
 ## Other rules
 - The walk starts at the file's first track point. All tracks and segments are walked in the file's
@@ -35,6 +42,13 @@ None.
 - Where several track points share the distance of a timetable's row, the last one counts. The
   turnaround's row is always for the turnaround itself.
 - The timetable's distances are right-aligned with the last. With no turnaround, there's no timetable.
+- With `--miles`, a distance is the nearest hundredth of a mile, and a height the nearest foot, with
+  an exact half going to the higher number, even below sea level. They're converted from the file's
+  elevations to the nearest millimeter, and from the track points' distances rounded up to one.
+- But a distance in miles is only rounded up if a hiker who goes that far, or to the trail's end if
+  that's nearer, keeps the margin both by the plan and by the printed time to turn back.
+- `--miles` leaves the options' units, the timetable's rows, the warnings, the refusals and the
+  sentence for no safe turnaround as they are without it.
 - Between two points on exactly opposite sides of the Earth, any of the shortest lines may be used.
 - A coordinate is printed to five places, and has no minus sign if that rounds it to zero.
 - The pace must be more than 0. The margin and the times for climb and descent can't be negative.
