@@ -1,18 +1,25 @@
 // Words the answer for the hiker.
-import ./gpx { Track, TrackPoint }
+import ./gpx { Position, Track }
 import ./plan { Hike, Row, Turnaround }
 import ./trail
-import ./walking { Distance, Place, Station, climb_to, descent_to, is_on_trail, share_down }
+import ./walking {
+  Distance, FineHeight, Place, Station, climb_to, descent_to, is_on_trail, share_down,
+}
 
 pub fn turnaround(hike: Hike, track: Track, profile: [Station], turn: Turnaround) -> Text {
-  point = trail.point_at(track.points, profile, turn.place)
+  position = coordinates(trail.position_at(track.points, turn.place))
+  elevation = match trail.elevation_at(track.points, profile, turn.place) {
+    some(height) => ", elevation {meters(height)} m"
+    none => ""
+  }
+
   daylight_left = hike.sunset.minute - turn.back_at.minute
-  (climb, descent) = meters_up_and_down(profile, turn.place)
+  (climb, descent) = up_and_down(profile, turn.place)
   rest = if turn.rested == 0 { "without a rest" } else { "with {turn.rested} min of rest" }
   """
-    Turn around at  {location(point)} ({which_point(turn.place, profile.size)})
+    Turn around at  {position}{elevation} ({which_point(turn.place, profile.size)})
     Distance        {kilometers(turn.place.distance(profile))} along the trail
-    Reach it at     {turn.reach_at}, after {climb} m up and {descent} m down
+    Reach it at     {turn.reach_at}, after {meters(climb)} m up and {meters(descent)} m down
     Turn back by    {turn.turn_by} at the latest
     Back at         {turn.back_at} {rest}, {daylight_left} min before sunset
 
@@ -69,10 +76,8 @@ fn which_point(place: Place, points: Size) -> Text {
   "track point {number} of {points}{end}"
 }
 
-fn location(point: TrackPoint) -> Text {
-  position = "{degrees(point.position.latitude)}, {degrees(point.position.longitude)}"
-  elevation = point.elevation else return position
-  "{position}, elevation {meters(elevation)} m"
+fn coordinates(position: Position) -> Text {
+  "{degrees(position.latitude)}, {degrees(position.longitude)}"
 }
 
 fn degrees(coordinate: F64) -> Text {
@@ -80,11 +85,7 @@ fn degrees(coordinate: F64) -> Text {
   if text == "-0.00000" { "0.00000" } else { text }
 }
 
-spec fn is_nearest_meter(whole: Int, millimeters: Int) -> Bool {
-  -500 < whole * 1000 - millimeters <= 500
-}
-
-fn meters_up_and_down(stations: [Station], place: Place) -> (Int, Int) {
+fn up_and_down(stations: [Station], place: Place) -> (FineHeight, FineHeight) {
   claim if is_on_trail(stations, place) {
     rise = if place.past == 0 {
       0
@@ -92,26 +93,30 @@ fn meters_up_and_down(stations: [Station], place: Place) -> (Int, Int) {
       stations[place.index + 1].elevation - stations[place.index].elevation
     }
 
-    up = climb_to(stations, place.index) + share_down(stations, place, max(rise, 0))
-    down = descent_to(stations, place.index) + share_down(stations, place, max(-rise, 0))
-    is_nearest_meter(result.0, up) and is_nearest_meter(result.1, down)
+    up = 10 * climb_to(stations, place.index) + share_down(stations, place, 10 * max(rise, 0))
+    down = 10 * descent_to(stations, place.index) + share_down(stations, place, 10 * max(-rise, 0))
+    result.0 == up and result.1 == down
   }
 
   var climb = 0, descent = 0
   for at in 0..place.index {
-    invariant climb == climb_to(stations, at) and descent == descent_to(stations, at)
+    invariant climb == 10 * climb_to(stations, at) and descent == 10 * descent_to(stations, at)
 
-    rise = stations[at + 1].elevation - stations[at].elevation
+    rise = 10 * (stations[at + 1].elevation - stations[at].elevation)
     if rise > 0 { climb += rise } else { descent -= rise }
   }
 
   (from, to) = place.leg(stations)
-  part = Int(place.share(stations, (to.elevation - from.elevation).abs()))
+  part = Int(place.share(stations, 10 * (to.elevation - from.elevation).abs()))
   if to.elevation > from.elevation { climb += part } else { descent += part }
-  (meters(climb), meters(descent))
+  (climb, descent)
 }
 
-fn meters(millimeters: Int) -> Int { (millimeters + 500).floor_div(1000) }
+fn meters(height: FineHeight) -> Int {
+  claim -5000 < result * 10_000 - height <= 5000
+
+  (height + 5000).floor_div(10_000)
+}
 
 // Rounded down, so that a hiker who goes by the distance doesn't walk past the point.
 fn kilometers(distance: Distance) -> Text {
@@ -120,4 +125,4 @@ fn kilometers(distance: Distance) -> Text {
 }
 
 expect kilometers(12_005_999) == "12.005 km"
-expect meters(each(-1400, -600)) == -1
+expect meters(each(-14_000, -6000)) == -1

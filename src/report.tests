@@ -8,7 +8,7 @@ test "a position is printed to the nearest five places, and zero has no sign" (
   east: FineDegrees,
 ) {
   position = gpx.Position { latitude: F64(north) / 1e7, longitude: F64(east) / 1e7 }
-  printed = location(TrackPoint { position, elevation: none })
+  printed = coordinates(position)
   (latitude, some(longitude)) = printed.cut_text(", ") else panic("a position has two parts")
   for (text, exact) in [(latitude, north), (longitude, east)] {
     units = text.replace(".", "").to_int() else panic("a coordinate is a number")

@@ -1,7 +1,7 @@
 // Turns a track's points into the elevation profile that the walk is timed on.
 import ./gpx { Position, TrackPoint }
 import ./hills
-import ./walking { Distance, Elevation, Pace, Place, Station }
+import ./walking { Distance, Elevation, FineHeight, Pace, Place, Station }
 
 const earth_radius_mm = 6_371_008_800.0
 
@@ -119,15 +119,18 @@ fn millimeters_between(a: Position, b: Position) -> F64 {
   2.0 * earth_radius_mm * haversine.sqrt().asin()
 }
 
-// The position and recorded elevation of a place, which may be between two track points.
-pub fn point_at(points: [TrackPoint], stations: [Station], place: Place) -> TrackPoint {
-  from = points[place.index]
+// The position of a place, which may be between two track points.
+pub fn position_at(points: [TrackPoint], place: Place) -> Position {
+  from = points[place.index].position
   if place.past == 0 { return from }
-  to = points[place.index + 1]
-  position = position_toward(from.position, to.position, F64(place.past))
-  (some(first), some(last)) = (from.elevation, to.elevation)
-    else return TrackPoint { position, elevation: none }
-  TrackPoint { position, elevation: first + Int(place.share(stations, last - first)) }
+  position_toward(from, points[place.index + 1].position, F64(place.past))
+}
+
+// The recorded elevation of a place, on an even slope if it's between two track points.
+pub fn elevation_at(points: [TrackPoint], stations: [Station], place: Place) -> FineHeight? {
+  first = try points[place.index].elevation
+  last = if place.past == 0 { first } else { try points[place.index + 1].elevation }
+  10 * first + Int(place.share(stations, 10 * (last - first)))
 }
 
 // Goes this far along the great circle. Setting out by the bearing works even for points on

@@ -10,6 +10,11 @@ pub const shortest_hike: Distance = 1000
 // Millimeters above sea level. The range covers all the land on Earth.
 pub type Elevation = Int where -1_000_000 <= it <= 10_000_000
 
+// A height that's about to be printed, in tenths of a millimeter, rounded down. Half a meter and
+// half a foot are whole numbers of those, so it rounds to either unit just as the exact height
+// does.
+pub type FineHeight = Int
+
 // A track point, as it lies on the trail's elevation profile.
 pub data Station { distance: Distance, elevation: Elevation }
 
