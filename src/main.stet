@@ -37,6 +37,7 @@ data Options {
   rest_every: Span?,      // minutes of walking before each rest
   stay: plan.Stay?,       // minutes at the turnaround (one rest by default, or else 0)
   timetable: Spacing?,    // also print your times at every multiple of this distance
+  miles: Bool,            // answer in miles and feet (this changes only what's printed)
 }
   where rest is none or rest_every is not none, "--rest needs --rest-every",
     rest_every is none or rest is not none, "--rest-every needs --rest"
@@ -65,6 +66,10 @@ fn Options.hike(self) -> plan.Hike {
 
   stay = @stay else @rest else 0
   plan.Hike { start: @start, sunset: @sunset, margin: @margin, pace, rests, stay }
+}
+
+fn Options.units(self) -> report.Units {
+  if @miles { :imperial } else { :metric }
 }
 
 fn complain(exit_code: u8, message: Str) -> u8 {
@@ -131,7 +136,7 @@ fn main() -> u8 {
   }
 
   // The answer is worded from that choice, and the exit code agrees with it.
-  claim before report.turnaround(hike, track, profile, turn) {
+  claim before report.turnaround(hike, track, profile, turn, _) {
     (any gpx.read(_) returned read { identical(read, track) })
       and any plan.last_safe_turnaround(asked, stations) returned choice {
         asked == hike and stations == profile and choice == turn
@@ -150,17 +155,17 @@ fn main() -> u8 {
       }
   }
 
-  claim before report.timetable(profile, rows) {
+  claim before report.timetable(profile, rows, _) {
     any plan.timetable(_, stations, _, _) returned made { stations == profile and made == rows }
   }
 
   claim if result == found {
     any cli.read<Options>(_, _, _, _, _) returned options {
-      any report.turnaround(_, _, _, _) returned answer {
+      any report.turnaround(_, _, _, _, _) returned answer {
         if options.timetable is none {
           io.printed() == answer.bytes
         } else {
-          any report.timetable(_, _) returned rows { io.printed() == answer.bytes + rows.bytes }
+          any report.timetable(_, _, _) returned rows { io.printed() == answer.bytes + rows.bytes }
         }
       }
     }
@@ -202,10 +207,10 @@ fn main() -> u8 {
 
   (answer, exit_code) = match choice {
     some(turn) => {
-      var text = report.turnaround(hike, track, profile, turn)
+      var text = report.turnaround(hike, track, profile, turn, options.units())
       if options.timetable is some(spacing) {
         rows = plan.timetable(hike, profile, turn.place, spacing.units)
-        text.add(report.timetable(profile, rows))
+        text.add(report.timetable(profile, rows, options.units()))
       }
 
       (text, found)

@@ -16,6 +16,7 @@ pub data Request {
   rests: Rests?,
   stay: Int?,
   timetable: Int?,
+  miles: Bool,
 }
 
 pub data Rests { minutes: Int, after_each: Int }
@@ -237,11 +238,23 @@ fn position_between(from: Fix, to: Fix, millimeters: Int) -> Text {
   "{degrees(z.atan2(x.hypot(y)))}, {degrees(y.atan2(x))}"
 }
 
-fn describe(fixes: [Fix], stop: Stop, scale: Int) -> Text {
+// Takes a height that's drawn `scale` times larger.
+fn Request.height_text(self, millimeters: Int, scale: Int) -> Text {
+  if @miles {
+    "{(10 * millimeters + 1524 * scale).floor_div(3048 * scale)} ft"
+  } else {
+    "{(millimeters + 500 * scale).floor_div(1000 * scale)} m"
+  }
+}
+
+fn describe(fixes: [Fix], stop: Stop, scale: Int, request: Request) -> Text {
   from = fixes[stop.point]
   if stop.past == 0 {
     var place = "{decimal(from.north, 5)}, {decimal(from.east, 5)}"
-    if from.elevation is some(tenths) { place += ", elevation {(tenths + 5).floor_div(10)} m" }
+    if from.elevation is some(tenths) {
+      place += ", elevation {request.height_text(tenths * 100, 1)}"
+    }
+
     end = if stop.point + 1 == fixes.size { ", the trail's end" } else { "" }
     return "{place} (track point {stop.point + 1} of {fixes.size}{end})"
   }
@@ -250,13 +263,20 @@ fn describe(fixes: [Fix], stop: Stop, scale: Int) -> Text {
   var place = position_between(from, to, stop.past)
   if from.elevation is some(first) and to.elevation is some(last) {
     tenths = first * (scale - stop.past) + last * stop.past
-    place += ", elevation {(tenths + 5 * scale).floor_div(10 * scale)} m"
+    place += ", elevation {request.height_text(tenths * 100, scale)}"
   }
 
   "{place} (between track points {stop.point + 1} and {stop.point + 2} of {fixes.size})"
 }
 
-fn kilometers(millimeters: Int) -> Text { "{decimal(millimeters / 1000, 3)} km" }
+const mile = 1_609_344
+
+fn distance_text(spots: [Spot], stop: Stop, request: Request) -> Text {
+  millimeters = spots[stop.point].distance + stop.past
+  if not request.miles { return "{decimal(millimeters / 1000, 3)} km" }
+  (below, over) = (millimeters * 100 / mile, millimeters * 100 % mile)
+  "{decimal(if 2 * over >= mile { below + 1 } else { below }, 2)} mi"
+}
 
 // When the hiker who stayed at the end of `whole` is back at the end of `near`.
 fn homeward(whole: Way, near: Way, request: Request) -> Int {
@@ -283,9 +303,9 @@ fn timetable(spots: [Spot], turnaround: Stop, request: Request) -> Text {
   var text = "\n"
   for stop in stops + [turnaround] {
     way = way_to(spots, stop)
-    distance = kilometers(spots[stop.point].distance + stop.past)
+    distance = distance_text(spots, stop, request)
     columns: List<Text> = [
-      " ".repeat(kilometers(end).size - distance.size) + distance,
+      " ".repeat(distance_text(spots, turnaround, request).size - distance.size) + distance,
       "reach {clock(way.reach_at(request))}",
       "turn back by {clock(way.turn_by(request))}",
       "homeward {clock(homeward(whole, way, request))}",
@@ -306,12 +326,12 @@ pub fn answer(fixes: [Fix], request: Request) -> (u8, Text) {
     back_at = request.start + way.minutes_in_all(request)
     rested = way.rest_in_all(request)
     rest = if rested > 0 { "with {rested} min of rest" } else { "without a rest" }
-    up = (climb(way.spots) / way.scale + 500) / 1000
-    down = (climb(way.spots.reversed()) / way.scale + 500) / 1000
+    up = request.height_text(climb(way.spots), way.scale)
+    down = request.height_text(climb(way.spots.reversed()), way.scale)
     lines = """
-      Turn around at  {describe(fixes, stop, way.scale)}
-      Distance        {kilometers(spots[stop.point].distance + stop.past)} along the trail
-      Reach it at     {clock(reach_at)}, after {up} m up and {down} m down
+      Turn around at  {describe(fixes, stop, way.scale, request)}
+      Distance        {distance_text(spots, stop, request)} along the trail
+      Reach it at     {clock(reach_at)}, after {up} up and {down} down
       Turn back by    {clock(turn_by)} at the latest
       Back at         {clock(back_at)} {rest}, {request.sunset - back_at} min before sunset
 

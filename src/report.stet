@@ -6,10 +6,18 @@ import ./walking {
   Distance, FineHeight, Place, Station, climb_to, descent_to, is_on_trail, share_down,
 }
 
-pub fn turnaround(hike: Hike, track: Track, profile: [Station], turn: Turnaround) -> Text {
+pub type Units = metric | imperial
+
+pub fn turnaround(
+  hike: Hike,
+  track: Track,
+  profile: [Station],
+  turn: Turnaround,
+  units: Units,
+) -> Text {
   position = coordinates(trail.position_at(track.points, turn.place))
   elevation = match trail.elevation_at(track.points, profile, turn.place) {
-    some(height) => ", elevation {meters(height)} m"
+    some(height) => ", elevation {units.height(height)}"
     none => ""
   }
 
@@ -18,8 +26,8 @@ pub fn turnaround(hike: Hike, track: Track, profile: [Station], turn: Turnaround
   rest = if turn.rested == 0 { "without a rest" } else { "with {turn.rested} min of rest" }
   """
     Turn around at  {position}{elevation} ({which_point(turn.place, profile.size)})
-    Distance        {kilometers(turn.place.distance(profile))} along the trail
-    Reach it at     {turn.reach_at}, after {meters(climb)} m up and {meters(descent)} m down
+    Distance        {units.distance(turn.place.distance(profile))} along the trail
+    Reach it at     {turn.reach_at}, after {units.height(climb)} up and {units.height(descent)} down
     Turn back by    {turn.turn_by} at the latest
     Back at         {turn.back_at} {rest}, {daylight_left} min before sunset
 
@@ -27,11 +35,11 @@ pub fn turnaround(hike: Hike, track: Track, profile: [Station], turn: Turnaround
 }
 
 // Starts with an empty line, to stand apart from the turnaround's lines.
-pub fn timetable(profile: [Station], rows: [Row]) -> Text {
-  width = kilometers(rows[rows.size - 1].place.distance(profile)).size
+pub fn timetable(profile: [Station], rows: [Row], units: Units) -> Text {
+  width = units.distance(rows[rows.size - 1].place.distance(profile)).size
   var text = "\n"
   for row in rows {
-    distance = kilometers(row.place.distance(profile)).pad_start(width)
+    distance = units.distance(row.place.distance(profile)).pad_start(width)
     text.add("{distance}  reach {row.reach_at}  turn back by {row.turn_by}")
     text.add("  homeward {row.homeward_at}\n")
   }
@@ -112,11 +120,33 @@ fn up_and_down(stations: [Station], place: Place) -> (FineHeight, FineHeight) {
   (climb, descent)
 }
 
+fn Units.height(self, height: FineHeight) -> Text {
+  match self {
+    :metric => "{meters(height)} m"
+    :imperial => "{feet(height)} ft"
+  }
+}
+
+fn Units.distance(self, distance: Distance) -> Text {
+  match self {
+    :metric => kilometers(distance)
+    :imperial => miles(Int((i128(distance) * 100 + 804_672) / 1_609_344))
+  }
+}
+
 fn meters(height: FineHeight) -> Int {
   claim -5000 < result * 10_000 - height <= 5000
 
   (height + 5000).floor_div(10_000)
 }
+
+fn feet(height: FineHeight) -> Int {
+  claim -1524 < result * 3048 - height <= 1524
+
+  (height + 1524).floor_div(3048)
+}
+
+fn miles(hundredths: Int) -> Text { "{hundredths / 100}.{(hundredths % 100).zero_pad(2)} mi" }
 
 // Rounded down, so that a hiker who goes by the distance doesn't walk past the point.
 fn kilometers(distance: Distance) -> Text {
