@@ -155,7 +155,7 @@ fn main() -> u8 {
       }
   }
 
-  claim before report.timetable(profile, rows, _) {
+  claim before report.timetable(_, profile, rows, _) {
     any plan.timetable(_, stations, _, _) returned made { stations == profile and made == rows }
   }
 
@@ -165,7 +165,9 @@ fn main() -> u8 {
         if options.timetable is none {
           io.printed() == answer.bytes
         } else {
-          any report.timetable(_, _, _) returned rows { io.printed() == answer.bytes + rows.bytes }
+          any report.timetable(_, _, _, _) returned rows {
+            io.printed() == answer.bytes + rows.bytes
+          }
         }
       }
     }
@@ -210,7 +212,7 @@ fn main() -> u8 {
       var text = report.turnaround(hike, track, profile, turn, options.units())
       if options.timetable is some(spacing) {
         rows = plan.timetable(hike, profile, turn.place, spacing.units)
-        text.add(report.timetable(profile, rows, options.units()))
+        text.add(report.timetable(hike, profile, rows, options.units()))
       }
 
       (text, found)

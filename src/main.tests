@@ -611,6 +611,40 @@ test "feet between two points are rounded from the exact height" with scenarios 
   })
 }
 
+test "miles aren't rounded up to a place that would cost the margin" with scenarios {
+  with_tool(() => {
+    // 5 km are 3.107 mi. Going on to 3.11 mi would bring a rest each way, and end at 16:00.
+    rests = "--sunset 15:45 --rest 30 --rest-every 60 --stay 0 --timetable 5 --miles"
+    actual = run_on(plain, rests).stdout
+    expect actual.contains("3.10 mi along") and actual.contains("\n3.10 mi  reach 14:00")
+
+    // 8.125 km are 5.049 mi, and leave no second to spare.
+    expect run_on(plain, "--miles").stdout.contains("5.04 mi along")
+
+    // There's time for 5,890.7 m, so 3.66 mi, which are 5,890.2 m, are safe.
+    expect run_on(ridge, "--miles").stdout.contains("3.66 mi along")
+  })
+}
+
+test "a row's miles are only rounded up if its time to turn back holds there" with scenarios {
+  with_tool(() => {
+    // 4 km are 2.485 mi. From 2.49 mi, it's 48.1 minutes home at the first pace, and 47.7 at the
+    // other.
+    expect run_on(plain, "--timetable 4 --miles").stdout
+      .contains("2.48 mi  reach 13:48  turn back by 15:27")
+    expect run_on(plain, "--timetable 4 --miles --pace 11.9").stdout
+      .contains("2.49 mi  reach 13:47  turn back by 15:27")
+  })
+}
+
+test "a row isn't rounded up past the turnaround that follows it" with scenarios {
+  with_tool(() => {
+    // There's time for 4,003 m. From 2.49 mi, the row's time to turn back would still hold.
+    stdout = run_on(plain, "--timetable 4 --miles --pace 24.355").stdout
+    expect stdout.count("\n2.48 mi  reach") == 2
+  })
+}
+
 test "--help says that --miles changes only what's printed" with scenarios {
   with_tool(() => {
     line = "  --miles               answer in miles and feet (this changes only what's printed)"

@@ -275,7 +275,18 @@ fn distance_text(spots: [Spot], stop: Stop, request: Request) -> Text {
   millimeters = spots[stop.point].distance + stop.past
   if not request.miles { return "{decimal(millimeters / 1000, 3)} km" }
   (below, over) = (millimeters * 100 / mile, millimeters * 100 % mile)
-  "{decimal(if 2 * over >= mile { below + 1 } else { below }, 2)} mi"
+  is_up = 2 * over >= mile and can_walk_on(spots, stop, ((below + 1) * mile).ceil_div(100), request)
+  "{decimal(if is_up { below + 1 } else { below }, 2)} mi"
+}
+
+// Whether a hiker who walks on to this distance, or to the trail's end, still keeps the margin,
+// both by the plan and by the stop's time to turn back.
+fn can_walk_on(spots: [Spot], stop: Stop, millimeters: Int, request: Request) -> Bool {
+  point = spots.count(spot => spot.distance <= millimeters) - 1
+  past = if point == spots.size - 1 { 0 } else { millimeters - spots[point].distance }
+  way = way_to(spots, Stop { point, past })
+  request.start + way.minutes_in_all(request) + request.margin <= request.sunset
+    and way_to(spots, stop).turn_by(request) <= way.turn_by(request)
 }
 
 // When the hiker who stayed at the end of `whole` is back at the end of `near`.

@@ -1,5 +1,5 @@
 // Chooses the turnaround on an elevation profile, and sees how much it rests on the filter.
-part timetable, proofs/plan
+part timetable, miles, proofs/plan
 
 import ./clock { ClockTime }
 import ./resting { Rests, minutes_rested }

@@ -21,12 +21,17 @@ pub fn turnaround(
     none => ""
   }
 
+  distance = match units {
+    :metric => kilometers(turn.place.distance(profile))
+    :imperial => miles(plan.hundredths_of_a_mile(hike, profile, [turn.place])[0])
+  }
+
   daylight_left = hike.sunset.minute - turn.back_at.minute
   (climb, descent) = up_and_down(profile, turn.place)
   rest = if turn.rested == 0 { "without a rest" } else { "with {turn.rested} min of rest" }
   """
     Turn around at  {position}{elevation} ({which_point(turn.place, profile.size)})
-    Distance        {units.distance(turn.place.distance(profile))} along the trail
+    Distance        {distance} along the trail
     Reach it at     {turn.reach_at}, after {units.height(climb)} up and {units.height(descent)} down
     Turn back by    {turn.turn_by} at the latest
     Back at         {turn.back_at} {rest}, {daylight_left} min before sunset
@@ -35,11 +40,21 @@ pub fn turnaround(
 }
 
 // Starts with an empty line, to stand apart from the turnaround's lines.
-pub fn timetable(profile: [Station], rows: [Row], units: Units) -> Text {
-  width = units.distance(rows[rows.size - 1].place.distance(profile)).size
+pub fn timetable(hike: Hike, profile: [Station], rows: [Row], units: Units) -> Text {
+  match units {
+    :metric => lines(rows, at => kilometers(rows[at].place.distance(profile)))
+    :imperial => {
+      hundredths = plan.hundredths_of_a_mile(hike, profile, rows.map(row => row.place))
+      lines(rows, at => miles(hundredths[at]))
+    }
+  }
+}
+
+fn lines(rows: [Row], distance_at: fn(Int) -> Text) -> Text {
+  width = distance_at(rows.size - 1).size
   var text = "\n"
-  for row in rows {
-    distance = units.distance(row.place.distance(profile)).pad_start(width)
+  for at, row in rows {
+    distance = distance_at(at).pad_start(width)
     text.add("{distance}  reach {row.reach_at}  turn back by {row.turn_by}")
     text.add("  homeward {row.homeward_at}\n")
   }
@@ -124,13 +139,6 @@ fn Units.height(self, height: FineHeight) -> Text {
   match self {
     :metric => "{meters(height)} m"
     :imperial => "{feet(height)} ft"
-  }
-}
-
-fn Units.distance(self, distance: Distance) -> Text {
-  match self {
-    :metric => kilometers(distance)
-    :imperial => miles(Int((i128(distance) * 100 + 804_672) / 1_609_344))
   }
 }
 
