@@ -159,6 +159,15 @@ fn main() -> u8 {
     any plan.timetable(_, stations, _, _) returned made { stations == profile and made == rows }
   }
 
+  // Both are in miles and feet exactly when that was asked for.
+  claim before report.turnaround(_, _, _, _, units) {
+    any cli.read<Options>(_, _, _, _, _) returned options { options.miles == (units is :imperial) }
+  }
+
+  claim before report.timetable(hike, _, _, units) {
+    any report.turnaround(asked, _, _, _, same) returned _ { asked == hike and same == units }
+  }
+
   claim if result == found {
     any cli.read<Options>(_, _, _, _, _) returned options {
       any report.turnaround(_, _, _, _, _) returned answer {

@@ -15,6 +15,9 @@ pub fn turnaround(
   turn: Turnaround,
   units: Units,
 ) -> Text {
+  proved require every at in 1..profile.size { profile[at - 1].distance <= profile[at].distance }
+  proved require plan.is_in_reach(hike, profile, turn.place), profile[0].distance == 0
+
   position = coordinates(trail.position_at(track.points, turn.place))
   elevation = match trail.elevation_at(track.points, profile, turn.place) {
     some(height) => ", elevation {units.height(height)}"
@@ -41,6 +44,10 @@ pub fn turnaround(
 
 // Starts with an empty line, to stand apart from the turnaround's lines.
 pub fn timetable(hike: Hike, profile: [Station], rows: [Row], units: Units) -> Text {
+  proved require every at in 1..profile.size { profile[at - 1].distance <= profile[at].distance }
+  proved require profile.size > 0, profile[0].distance == 0
+  proved require every row in rows { plan.is_in_reach(hike, profile, row.place) }
+
   match units {
     :metric => lines(rows, at => kilometers(rows[at].place.distance(profile)))
     :imperial => {

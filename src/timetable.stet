@@ -26,6 +26,8 @@ pub fn timetable(hike: Hike, profile: [Station], end: Place, spacing: Int) -> Li
   // A hiker who keeps to the plan never finds that it's past the time to turn back.
   claim every row in result { is_in_order(row, hike) }
 
+  claim every row in result { is_in_reach(hike, profile, row.place) }
+
   // The way home starts when the stay ends.
   claim result.last() is some(row) and row.homeward_at.minute == row.reach_at.minute + hike.stay
 
@@ -40,6 +42,7 @@ pub fn timetable(hike: Hike, profile: [Station], end: Place, spacing: Int) -> Li
     }
 
     invariant every row in rows { is_timed(row, end, hike, profile) and is_in_order(row, hike) }
+    invariant every row in rows { is_in_reach(hike, profile, row.place) }
 
     rows.push(row_at(place_at((at + 1) * spacing * 1000, profile), end, trips, hike, profile))
   }
@@ -110,7 +113,7 @@ fn row_at(place: Place, end: Place, trips: [Trip], hike: Hike, profile: [Station
   proved require every index, trip in trips { is_trip_to(index, trip, hike.pace, profile) }
 
   claim result.place == place and is_timed(result, end, hike, profile)
-  claim is_in_order(result, hike)
+  claim is_in_order(result, hike) and is_in_reach(hike, profile, place)
   claim if place == end {
     result.homeward_at.minute == result.reach_at.minute + hike.stay
   }

@@ -186,3 +186,26 @@ proof fn too_slow_to_start(hike: Hike, profile: [Station], place: Place, deadlin
 
   prove share_up(profile, place, leg) * parts(profile, place) >= leg * place.past
 }
+
+// If a hiker who was told of `place` can turn at `far`, they can turn anywhere before it.
+proof fn nearer_is_safe(hike: Hike, profile: [Station], far: Place, place: Place) {
+  require every at in 1..profile.size { profile[at - 1].distance <= profile[at].distance }
+  require is_on_trail(profile, far), is_on_trail(profile, place)
+
+  claim every near: Place {
+    if is_on_trail(profile, near)
+        and (distance_to(profile, near) < distance_to(profile, far) or is_no_farther(near, far))
+        and can_turn_instead(far, place, hike, profile) {
+      can_turn_instead(near, place, hike, profile)
+    }
+  } by {
+    if is_on_trail(profile, near) and is_no_farther(near, far) {
+      farther_is_later(hike, profile, near, far)
+      resting.longer_rests_more(
+        hike.rests,
+        way_home(hike.pace, profile, near),
+        way_home(hike.pace, profile, far),
+      )
+    }
+  }
+}
