@@ -39,6 +39,13 @@ expect_text out ' 0.100 km  reach 08:01  turn back by 15:58  homeward 15:48'
 expect_text out '15.000 km  reach 11:20  turn back by 12:40  homeward 12:30'
 [ "$(grep -c homeward out)" = 150 ]
 
+# Those 20 km are 12.427 mi, and there's no time to walk on to 12.43.
+run 0 long.gpx 16:30 --timetable 1.609 --miles > out
+expect_text out '12.42 mi along the trail'
+expect_text out '12:00, after 0 ft up and 0 ft down'
+expect_text out ' 1.00 mi  reach 08:19  turn back by 15:40  homeward 15:40'
+[ "$(grep -c homeward out)" = 13 ]
+
 # The longest timetable there can be: a whole day at the fastest pace, to and fro across the Earth.
 awk 'BEGIN {
   print "<gpx><trk><trkseg>"
@@ -48,6 +55,10 @@ awk 'BEGIN {
 run 0 far.gpx 23:59 --start 00:00 --margin 0 --pace 0.001 --timetable 0.1 |
   awk 'END { print NR - 6 " rows, to " $0 }' > out
 expect_text out '7195000 rows, to 719500.000 km  reach 11:59  turn back by 11:59  homeward 11:59'
+
+run 0 far.gpx 23:59 --start 00:00 --margin 0 --pace 0.001 --timetable 0.1 --miles |
+  awk 'END { print NR - 6 " rows, to " $0 }' > out
+expect_text out '7195000 rows, to 447076.57 mi  reach 11:59  turn back by 11:59  homeward 11:59'
 
 run 1 long.gpx 08:30 > out
 expect_text out 'No safe turnaround'
