@@ -26,6 +26,7 @@ prints
 | `--rest`, `--rest-every` | optional, and only together: whole minutes of each rest, and of the walking before each, from 1 to 1440 |
 | `--stay` | optional: whole minutes at the turnaround, from 0 to 1440. The default is one rest, or 0 without rests |
 | `--timetable` | optional: kilometers between the rows of a timetable, at least 0.1, with up to three decimal places |
+| `--miles` | optional: answer in miles and feet. It changes only what's printed |
 
 It exits with 0 if it found a point, 1 if it says that none is safe, 2 for a bad option or file, and
 3 if the answer couldn't be written.
@@ -73,6 +74,33 @@ short to leave by its `turn back by`.
 On the way home, go by `homeward`. There `turn back by` can be too generous, since it counts your
 walking from 0, and your next rest may be due sooner.
 
+## Miles and feet
+`--miles` changes only what's printed, and of that only the distances and heights. The other options
+keep their kilometers and meters, and so do the warnings and refusals. For a row at each mile, give
+`--timetable 1.609`:
+
+    tmp/turnaround example/gorge.gpx --start 13:00 --sunset 16:45 --margin 30 \
+      --pace 12 --climb 10 --descent 2 --timetable 1.609 --miles
+
+prints
+
+    Turn around at  46.54396, 8.00517, elevation 3747 ft (between track points 22 and 23 of 31)
+    Distance        3.38 mi along the trail
+    Reach it at     14:24, after 326 ft up and 1429 ft down
+    Turn back by    14:24 at the latest
+    Back at         16:15 without a rest, 30 min before sunset
+
+    1.00 mi  reach 13:24  turn back by 15:52  homeward 15:52
+    2.00 mi  reach 13:48  turn back by 15:07  homeward 15:07
+    3.00 mi  reach 14:14  turn back by 14:41  homeward 14:41
+    3.38 mi  reach 14:24  turn back by 14:24  homeward 14:24
+
+Heights are to the nearest foot, and distances to the nearest hundredth of a mile. But **a distance
+is rounded down where walking on to the nearest would eat into your margin,** since a few meters can
+bring another rest each way. That's why the turnaround above, at 3.386 mi, shows as 3.38. The same
+goes for a row whose `turn back by` would be too late from there, so a mile's row can now and then
+show 0.99. Two rows may show the same distance, and a very short walk may show `0.00 mi`.
+
 ## Where it turns you around
 The turnaround is the farthest safe place among the track points and the whole meters of distance
 from the trailhead, counting the rests and the stay. That can leave minutes to spare, where another
@@ -111,7 +139,7 @@ other heights is real.
 - Sunset is on the start's day, so one that's earlier than the start leaves no time to walk. Where
   the sun sets after midnight, give 23:59.
 - The turnaround's coordinates are rounded to five places, which can move them by most of a meter.
-  Its distance is rounded down.
+  Its distance in kilometers is rounded down.
 
 ## What's proved, and what's tested
 The proofs run from the track's points to the chosen turnaround and its timetable. They're about runs
@@ -161,15 +189,24 @@ hills, and real humps that are lower aren't timed at all.
 - If you keep to the plan, you're never at a row later than the minute of its `turn back by`, on
   either way.
 
+**Miles and feet:**
+- You can turn anywhere up to the miles that are worked out for the turnaround or a row, and keep the
+  whole margin, both by the plan and by its time to turn back. Where several track points are at
+  exactly the turnaround's distance, that leaves out those after it.
+- Those miles are the nearest hundredth, with a half going up. They're the one below only if that
+  promise would fail for the nearest, taken up to a whole millimeter.
+- A height is rounded to the nearest foot or meter, with a half going up.
+
 **The warning of low hills:** if there's a turnaround and you gave no `--min-hill`, the same walk is
 timed on the profile at 3 m. The warning is issued if that's at least 10 minutes more walking, and
 its number is the exact difference, rounded up.
 
 **The command** hands each step the result of the one before, along with your options as they were
-read. It plans no hike on a track whose elevations are all 0, unless `--climb` and `--descent` are
-both 0. If it exits with 0, other than for `--help`, it has printed the report on the chosen place,
-and then its timetable if you asked for one. If it exits with 1, no place was safe, and it has printed
-only the report of that.
+read, and asks for miles and feet exactly when you gave `--miles`. The turnaround and the timetable's
+rows are worked out from the other options alone. It plans no hike on a track whose elevations are
+all 0, unless `--climb` and `--descent` are both 0. If it exits with 0, other than for `--help`, it
+has printed the report on the chosen place, and then its timetable if you asked for one. If it exits
+with 1, no place was safe, and it has printed only the report of that.
 
 **Only tested:**
 - Reading the options and the GPX file, and so leaving out waypoints and extensions, and refusing
@@ -181,8 +218,11 @@ only the report of that.
 - The words and numbers in the reports, the timetable and the warnings, including the position and
   elevation between two points. Adding up the climb and descent is proved, but not that it's done as
   far as the right place.
+- That `--miles` changes no coordinate, time or warning that's printed, and that each figure is shown
+  with its own unit and on its own line.
 - That a good file gets an answer at all, and that a warning is printed only when it's due.
 
 For those, all that the command prints is compared with a slow model, on drawn tracks that wander,
-stand still, jitter and lack elevations, with and without rests, a stay and a timetable. It's also run
-on a track of a million points, and for the longest timetable that the options allow.
+stand still, jitter and lack elevations, with and without rests, a stay and a timetable, and in both
+kinds of units. It's also run on a track of a million points, and for the longest timetable that the
+options allow.
