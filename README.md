@@ -143,13 +143,14 @@ other heights is real.
 
 ## What's proved, and what's tested
 The proofs run from the track's points to the chosen turnaround and its timetable. They're about runs
-that finish, and don't rule out a crash.
+that finish, and don't rule out a crash. A place is *safe* if turning there gets you back with your
+whole margin, on the trail as the file gives it and the filter levels it.
 
 **The profile,** which is the trail's distances and its filtered elevations:
-- It has a station for each track point. The distances are the running total of the legs, rounded up
-  to a millimeter. They start at 0 and never fall.
-- Its elevations are the filter's levels of the recorded ones, at your `--min-hill`, with the missing
-  ones filled in as described above.
+- Each track point's distance is the total of the legs from point to point so far, rounded up to a
+  millimeter. The distances start at 0 and never fall.
+- The elevations are the recorded ones, with any that are missing filled in as described above, and
+  then filtered at your `--min-hill`.
 - Making it fails exactly when the track is under 1 m long or has no elevations.
 
 The length of one leg on the globe is only tested. That it isn't negative is checked at run time for
@@ -157,56 +158,59 @@ every leg, and that's why distances never fall.
 
 **The filter** tells jitter from hills by `--min-hill` alone. Noise that spans that much is timed as
 hills, and real humps that are lower aren't timed at all.
-- Jitter adds nothing. Each step up or down that's left is part of a slope that runs one way, between
-  two recorded heights that are at least `--min-hill` apart. So on ground that only rises, readings
-  that are off by less than half of that never invent a descent.
-- A real hill is a rise of at least `--min-hill` from its lowest point to its highest. Its top keeps
-  exactly the recorded height, and it's counted from its foot, or from further back if it's part of
-  a longer slope. The same holds downhill.
+- Jitter alone makes no hill. Each step up or down that's left is part of a slope that runs one way,
+  between two recorded heights that are at least `--min-hill` apart. So on ground that only rises,
+  readings that are off by less than half of that never invent a descent. Jitter at a hill's foot or
+  top does count toward its height.
+- A real hill, which rises at least `--min-hill`, counts from its foot to its recorded top. But if its
+  foot is in a smaller dip on a longer climb, the dip is leveled: 100, 120, 111 and 126 m count as
+  26 m up, and not 35. The same holds downhill.
 - Wherever you turn around, the climb so far is at least as much as any one real rise between track
   points that you've passed, and the descent as much as any one real fall.
 - It moves no elevation by as much as `--min-hill`, and a track whose elevations all differ by less
   than that comes out level.
 
 **The turnaround,** on that profile and with the pace, rests and stay given:
-- The chosen place is a track point or a whole meter of the trail, at least 1 m out. It gets you back
-  with the whole margin, even if you wait there until the time to turn back. That time is the last
-  minute that does, and is at least your stay after the time to reach it.
-- A way has its nth rest exactly when there's still walking to do after n times `--rest-every`. The
-  minutes of rest are those of both ways and the stay.
+- The chosen place is safe, and is a track point or a whole meter of the trail, at least 1 m out.
+- "Turn back by" is the last whole minute at which you can start home from there and keep your
+  margin. It's never earlier than "Reach it at" plus your stay.
+- Each way has a rest after every `--rest-every` minutes of walking, unless the way ends there. The
+  total minutes of rest are those of both ways and the stay.
 - On the way home, what you went down is timed as a climb, and what you climbed as a descent.
-- No track point or whole meter beyond it is safe, and none is chosen only if none that's at least
-  1 m out is safe.
+- No track point or whole meter beyond the chosen place is safe. If there's no turnaround, none that's
+  at least 1 m out is safe.
 - The time to reach it is rounded down, and the time back is rounded up, by less than a minute.
 
-**The timetable,** on the same:
-- It has a row for each multiple above 0 and below the turnaround's whole meters, at the last track
-  point if several are there, and then one for the turnaround.
-- From any row, starting home at its `turn back by` and resting as planned leaves the whole margin,
-  and a minute later doesn't.
+**The timetable,** for that same walk:
+- It has a row at each multiple of `--timetable` that's at least 1 m short of the turnaround, and then
+  one for the turnaround. Where several track points share a multiple's distance, the last one counts.
+- From any row, starting home at its `turn back by` leaves the whole margin, and a minute later
+  doesn't. That's with your next rest a full `--rest-every` away, so it isn't promised for a row that
+  you pass on the way home.
 - `reach` and `homeward` are the plan's exact times, rounded down by less than a minute. The last
   row's `homeward` is the end of the stay.
 - If you keep to the plan, you're never at a row later than the minute of its `turn back by`, on
   either way.
 
 **Miles and feet:**
-- You can turn anywhere up to the miles that are worked out for the turnaround or a row, and keep the
-  whole margin, both by the plan and by its time to turn back. Where several track points are at
-  exactly the turnaround's distance, that leaves out those after it.
-- Those miles are the nearest hundredth, with a half going up. They're the one below only if that
-  promise would fail for the nearest, taken up to a whole millimeter.
+- It's safe to turn anywhere up to the miles that are worked out for the turnaround or a row, and its
+  time to turn back holds there too. The exception is a later track point at exactly the turnaround's
+  distance, which may be at another height.
+- Those miles are the nearest hundredth, with a half going up. They're rounded down instead only where
+  walking on to the nearest would break that promise, judged to the millimeter.
 - A height is rounded to the nearest foot or meter, with a half going up.
 
 **The warning of low hills:** if there's a turnaround and you gave no `--min-hill`, the same walk is
 timed on the profile at 3 m. The warning is issued if that's at least 10 minutes more walking, and
 its number is the exact difference, rounded up.
 
-**The command** hands each step the result of the one before, along with your options as they were
-read, and asks for miles and feet exactly when you gave `--miles`. The turnaround and the timetable's
-rows are worked out from the other options alone. It plans no hike on a track whose elevations are
-all 0, unless `--climb` and `--descent` are both 0. If it exits with 0, other than for `--help`, it
-has printed the report on the chosen place, and then its timetable if you asked for one. If it exits
-with 1, no place was safe, and it has printed only the report of that.
+**The command:**
+- It works all of that out from your track and your options, as they were read.
+- `--miles` picks the answer's units, and plays no part in choosing the turnaround or the rows.
+- It plans no hike on a track whose elevations are all 0, unless `--climb` and `--descent` are both 0.
+- If it exits with 0, other than for `--help`, it has printed the report on the chosen place, and then
+  its timetable if you asked for one.
+- If it exits with 1, there was no safe turnaround, and it has printed only the report of that.
 
 **Only tested:**
 - Reading the options and the GPX file, and so leaving out waypoints and extensions, and refusing
