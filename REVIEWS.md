@@ -51,3 +51,78 @@ These two err on the safe side:
 8. **`--miles` isn't always the nearest hundredth, which the ticket asks for.** The example's 3.386 mi
    shows as 3.38. This is the open question in NOTES.md, and its reason holds: in its case, a walk to
    3.11 mi does end after sunset.
+
+## 2027-01-06, a second review, at 16dde40
+**Two bugs found,** both in reading the file. Unless a case says otherwise, it has
+`--start 13:00 --sunset 16:45 --margin 30 --pace 12 --climb 10 --descent 2`, and gets no warning.
+With those, example/gorge.gpx gives 5.450 km, and a walk to its end and back ends at 17:41.
+
+### Bugs
+1. **A comment with a mistyped end hides every point up to the next comment, and the hiker is sent
+   too far.** Add two comments to the example, the first with a dash missing:
+
+       sed -e '7i <!-- the car park ->' -e '27i <!-- the last descent -->' example/gorge.gpx
+
+   - The right answer is a refusal, with exit code 2. NOTES.md's rule 6 says that a damaged file is
+     refused instead of being read in part. Unlike the damage that README.md says can go unnoticed,
+     this can be told from a good file: it isn't well-formed XML, and Python's parser refuses it at
+     line 28.
+   - The program leaves out the first 20 of the 31 points, exits with 0, and prints this. Those are
+     the coordinates of the trail's end, so the hiker is home 56 minutes after sunset.
+
+         Turn around at  46.56000, 7.99674, elevation 821 m (track point 11 of 11, the trail's end)
+         Distance        2.473 km along the trail
+         Reach it at     13:37, after 0 m up and 400 m down
+         Turn back by    15:05 at the latest
+         Back at         14:48 without a rest, 117 min before sunset
+
+   - Points are also lost after a comment that ends in `-- >`, `--`, `>`, `—>` or `--!>`, and from
+     the middle or the end of the track. With `-->`, the answer is right.
+2. **Blank space between points can get a good file refused.** This one is minor. Save the example as
+   Latin-1, with its points indented by three no-break spaces:
+
+       LC_ALL=C sed -e 's/UTF-8/ISO-8859-1/' -e 's/^      /\xa0\xa0\xa0/' example/gorge.gpx
+
+   - The right answer is 5.450 km, which the same text gets in UTF-8 and UTF-16. NOTES.md allows
+     Latin-1, and between points "blank space and up to seven bytes of other text". These are three
+     bytes, whichever they count as.
+   - The program exits with 2, saying `6:13: expected a tag, but found text`.
+   - It also refuses `ééé` after a point in Latin-1. In UTF-8, it refuses blank space that's written
+     as `&#x0D;&#x0A;`, `&#9;&#9;` or `&#32;&#32;`, though it accepts `&#xD;&#xA;`.
+
+### What else was tried, on the built program
+- 12,000 copies of the example with metadata, a route, times and extensions, whose tags were cut,
+  copied, moved, wrapped or mistyped, against Python's XML parser. None panicked, and the 1,293 that
+  both accepted gave the same answer as the parser's points did.
+- About 65 odd spellings of options and values, such as `--pace 12:30` and `--timetable 1,609`, and 30
+  odd file names. Each was read as written or plainly refused. Closed input, output and error too.
+- A 100 MB name, a number of 20 million digits, 300,000 namespaces, three million comments, a million
+  empty segments, and a million points in UTF-16 or with two elevations in all. None took 2 seconds.
+- README.md's advice for a late hiker, followed in exact fractions through 1,500 drawn timetables on
+  level ground. Going on by it never cost as much as a minute of the margin.
+
+### More gaps that could hurt a hiker
+These are for the owner to decide, and aren't in the first review's list. The worst are first.
+
+1. **A bad first position hides the real hills.** Put a point at latitude 0, longitude 0 and 0 m before
+   the example's, as a receiver with no fix may. It says 8.113 km, at sea, and a hiker who goes by the
+   distance walks the whole trail. A stale fix at 46.48, 8.0 and 1478.4 m looks more believable: its
+   coordinates are safe, but its 6.187 km ends at 16:49. A long leg gets no warning, as settled.
+2. **Heights that stop partway are timed as level.** With no elevations after the example's point 7, it
+   says the trail's end, back at 16:05, and warns that hills may be missed. If they instead stay at
+   point 7's 1527.1 m, as from a stuck altimeter, it gives the same times with no warning.
+3. **Two slips in typing are taken at their word.** `--start 1:00`, meant as the afternoon, gives the
+   trail's end, though its "Reach it at 02:54" shows the slip. An option that's given twice takes its
+   last value, so a leftover `--sunset 20:00` does too, and the answer doesn't say which sunset it used.
+4. **Real hills are cut short where each starts in a small dip.** Take points 100 m apart that rise 15 m
+   and fall 9 m in turn, with `--min-hill 10`. It says 7.023 km and 220 m up, after 35 rises of 15 m,
+   and that walk ends at 17:30. With no `--min-hill`, it warns of the 75 minutes. README.md's part on
+   what's proved allows this, but its "Elevations" and NOTES.md's rule 5 promise foot to top.
+5. **With rests, the sphere and the rounded coordinates can cost far more than README.md's "Limits"
+   suggests.** On level ground with `--sunset 15:45 --rest 30 --rest-every 60 --stay 0`, it says
+   5.000 km, back at 15:00. From 46, 8 toward 46.1, 8, the printed 46.04497 is 0.4 m beyond that. From
+   60, 8 toward 60, 8.2, the printed place is 5.018 km out on the Earth's true shape. Either brings a
+   rest each way, and ends at 16:01, for a hiker who rests strictly and overlooks "Turn back by". It's
+   the case for which miles are rounded down. Should the coordinates be rounded toward home too?
+6. **One bad reading can turn the hiker back late,** though NOTES.md says early. With the example's
+   point 23 read 36 m too high, at 1177.4 m, it says 5.519 km, and that walk ends at 16:19.
