@@ -1,13 +1,7 @@
 # Notes
 
 ## Open questions
-- Should `--miles` show the nearest hundredth even where that's too far to be safe? The ticket asks
-  for the nearest, which can be 8 m beyond the place, and rules 1 and 8 outrank it. On level ground
-  with `--start 13:00 --sunset 15:45 --margin 30 --pace 12 --rest 30 --rest-every 60 --stay 0`, the
-  turnaround is at 3.107 mi. Walking to 3.11 mi brings a rest each way, and ends 15 minutes after
-  sunset. So wherever rounding up would cost any of the margin, the distance is rounded down, here to
-  3.10 mi. That's about half of the turnarounds that the daylight decides. A hiker who turns the
-  moment that a watch rounds up to the figure would be safe with the nearest, but not one with a map.
+None.
 
 ## Rules that must always hold
 1. If I turn around where and when it says, even between points, and take my rests and my stay as
