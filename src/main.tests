@@ -121,8 +121,7 @@ fn run_on(points: [Str], arguments: Str = "") -> CommandResult {
     text.add("<trkpt lat='{latitude}' lon='{longitude}'><ele>{meters}</ele></trkpt>\n")
   }
 
-  write_file("t.gpx", "<gpx><trk><trkseg>\n{text}</trkseg></trk></gpx>")
-  run("t.gpx --sunset 16:45 {arguments}")
+  run_on_file("<gpx><trk><trkseg>\n{text}</trkseg></trk></gpx>", arguments)
 }
 
 test "a coordinate that rounds to zero has no minus sign" with scenarios {
@@ -906,5 +905,53 @@ test "--miles changes nothing but the distances and heights" (seed: u64) with sc
     (metric, imperial) = (run_command("a.gpx {options}"), run_command("a.gpx {options} --miles"))
     expect without_lengths(imperial.stdout) == without_lengths(metric.stdout)
     expect imperial.exit_code == metric.exit_code and imperial.stderr == metric.stderr
+  })
+}
+
+const gorge_file: [u8] = embed "../example/gorge.gpx"
+
+// README.md's example, with each track point's line rewritten. The points are numbered from 1.
+fn gorge_with(rewrite: fn(Int, Str) -> Text) -> Text {
+  var text = "", number = 0
+  for line in gorge_file.utf8_lossy().lines() {
+    if line.contains("<trkpt") {
+      number += 1
+      text.add("{rewrite(number, line)}\n")
+    } else {
+      text.add("{line}\n")
+    }
+  }
+
+  text
+}
+
+// Runs README.md's first command on this file.
+fn run_on_file(file: [u8], arguments: Str = "") -> CommandResult {
+  write_file("t.gpx", file)
+  run("t.gpx --sunset 16:45 {arguments}")
+}
+
+fn gorge_answer() -> CommandResult {
+  place = "46.54396, 8.00517, elevation 1142 m (between track points 22 and 23 of 31)"
+  CommandResult { stdout: out_of_daylight(place, "5.450", "14:24", 99, 435) }
+}
+
+fn run_with_notes(first: Str, second: Str) -> CommandResult {
+  run_on_file(gorge_with((number, line) => match number {
+    1 => "{first}\n{line}"
+    21 => "{second}\n{line}"
+    else => line
+  }))
+}
+
+test "a comment or an instruction that runs on into the next one is refused" with scenarios {
+  with_tool(() => {
+    left_out = "<!-- a wrong turn -- left out: <trkpt lat='0' lon='0'/> -->"
+    expect run_with_notes(left_out, "<!-- the last descent -->") == gorge_answer()
+    expect run_with_notes("<?note a ?>", "<?note b ?>") == gorge_answer()
+    expect run_with_notes("<!-- the car park ->", "<!-- the last descent -->")
+      == refusal("t.gpx:7:1: this <!-- isn't closed before the next one")
+    expect run_with_notes("<?note a >", "<?note b ?>")
+      == refusal("t.gpx:7:1: this <? isn't closed before the next one")
   })
 }
