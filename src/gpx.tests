@@ -387,3 +387,35 @@ test "a > is allowed in a name, and a line end may be written as a reference" {
   points = "&#13;\n<trkpt lat='1' lon='2'><name>A > B</name></trkpt>&#13;\n"
   expect read(in_segment(points)).points == [point(1.0, 2.0, none)]
 }
+
+// Comments and instructions, each with the ways to mistype its end.
+const asides: List<(Text, Text, List<Text>)> = [
+  ("<!--", "-->", ["", ">", "->", "--", "-- >", "--!>", "—>", "?>"]),
+  ("<?", "?>", ["", ">", "?", "? >", "/>", "-->"]),
+]
+
+test "a file with comments is read whole, or refused at the first that's left open" (seed: u64) {
+  var rng = random.new(seed)
+  (opener, closer, slips) = asides[rng.below(asides.size)]
+  bodies = ["", " note ", " a -- b ", "\n<trkpt lat='9' lon='9'/>\n"]
+
+  // Each | is a place for one.
+  form = "|<trkpt lat='1' lon='2'>|<ele>|3|</ele><name>|</name><extensions>|</extensions></trkpt>\n"
+  var document = "", first_open: Int? = none
+  for piece in "|<gpx>|<trk>|<trkseg>{form.repeat(4)}|</trkseg></trk></gpx>".split('|') {
+    document.add(piece)
+    if rng.below(4) > 0 { continue }
+    is_closed = rng.below(5) > 0
+    if not is_closed and first_open is none { first_open = 1 + document.count("\n") }
+    end = if is_closed { closer } else { slips[rng.below(slips.size)] }
+    document.add("{opener}{bodies[rng.below(bodies.size)]}{end}")
+  }
+
+  track = read(document) catch e {
+    expect first_open == e.line
+    return
+  }
+
+  expect first_open is none
+  expect track.points == List.filled(4, point(1.0, 2.0, 3000))
+}
