@@ -19,6 +19,7 @@ None.
 8. From any row of the timetable, if I turn back by its time and rest as planned, counting my walking
    from 0 there, I'm back with my whole margin.
 9. `--miles` changes neither the coordinates nor any time that's printed.
+10. A comment that I failed to close never loses my points up to the next one.
 
 ## Other rules
 - The walk starts at the file's first track point. All tracks and segments are walked in the file's

@@ -138,7 +138,20 @@ fn Reader.skip_outside_root(edit self) {
 }
 
 fn Reader.skip_comment_or_instruction(edit self) -> Bool {
-  @enclosed("<!--", "-->") is not none or @enclosed("<?", "?>") is not none
+  @skip_unnested("<!--", "-->") or @skip_unnested("<?", "?>")
+}
+
+// One whose end was mistyped runs on to the end of the next, and would hide all that's between.
+fn Reader.skip_unnested(edit self, opener: Str, closer: Str) -> Bool {
+  start = @scanner.offset()
+  if @enclosed(opener, closer) is none { return false }
+
+  // The closer is searched too, since it can overlap the next opener, as in <!-->.
+  if @scanner.text_since(start + opener.size).contains(opener) {
+    fail @scanner.error_at(start, "this {opener} isn't closed before the next one")
+  }
+
+  true
 }
 
 // If `opener` comes next, consumes as far as `closer` and returns what's between them.

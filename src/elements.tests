@@ -31,6 +31,7 @@ expect outline("<a x=\"1>'\"\n y = '\"/>' />") == "a[x=1>'][y=\"/>]"
 expect outline("<a><t> 1<!-- <b> -->2<![CDATA[<3>]]></t><t/>4</a>") == "a(' 12<3>' '')"
 expect outline("<a><skipped><b><skipped/></b></skipped><skipped/><c/></a>") == "a(- - c)"
 expect outline("<a><!-- <b/> --><![CDATA[<b/>]]><?b <b/> ?></a>") == "a"
+expect outline("<a><!-- <?b?> --><?b <!-- c --> ?></a>") == "a"
 expect outline("\u{feff}<?xml version='1.0'?>\n<!-- c -->\n<!DOCTYPE a>\n<a/>\n<!-- c -->\n") == "a"
 
 test "a damaged document is refused, with the place and the reason" {
@@ -41,6 +42,7 @@ test "a damaged document is refused, with the place and the reason" {
   expect refusal("<a><b") == "1:6 this tag is malformed or cut short"
   expect refusal("<a/><a/>") == "1:5 there's more after the document's end"
   expect refusal("<a><!-- </a>") == "1:4 this <!-- is never closed"
+  expect refusal("<a><!-- -><b/><!--></a>") == "1:4 this <!-- isn't closed before the next one"
   expect refusal("<a x=1/>") == "1:6 expected a value in quotes"
   expect refusal("<a x='1' x='2'/>") == "1:1 <a> has x twice"
   expect refusal("<a x='1><b y='/>") == "1:6 a value in quotes can't contain <"
