@@ -419,3 +419,20 @@ test "a file with comments is read whole, or refused at the first that's left op
   expect first_open is none
   expect track.points == List.filled(4, point(1.0, 2.0, 3000))
 }
+
+test "a CDATA section that's left open loses no point" {
+  (first, second) = (each(0..3), each(3..5))
+  end = each("]]>", "", ">", "]>", "]]", "] ]>")
+  var points = ""
+  for at in 0..5 {
+    name = if at == first { "<![CDATA[a{end}" } else if at == second { "<![CDATA[b]]>" } else { "" }
+    points.add("<trkpt lat='1' lon='2'><name>{name}</name></trkpt>\n")
+  }
+
+  track = read(in_segment(points)) catch e {
+    expect end != "]]>" and e.line == first + 1
+    return
+  }
+
+  expect track.points.size == 5
+}
