@@ -1,7 +1,10 @@
 # Notes
 
 ## Open questions
-None.
+- Should a CDATA section that's left open be refused, as a comment is? The ticket on comments keeps
+  every other answer as before. But `<name><![CDATA[a]></name>` in one point hides all the points up
+  to the next such name, and rule 6 outranks the ticket. So a section is refused if it holds its own
+  element's end tag and then another `<![CDATA[`, though XML allows that.
 
 ## Rules that must always hold
 1. If I turn around where and when it says, even between points, and take my rests and my stay as

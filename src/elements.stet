@@ -179,12 +179,25 @@ fn Reader.text_before_tag(edit self, is_between_children: Bool = false) -> Text 
     }
 
     text.add(plain)
-    if @enclosed("<![CDATA[", "]]>") is some(section) {
+    if @cdata_section() is some(section) {
       text.add(section)
     } else if not @skip_comment_or_instruction() {
       return text
     }
   }
+}
+
+// A section may quote its own opener. But if that comes after its element's end tag, the section
+// has run on into another, and would hide all that's between.
+fn Reader.cdata_section(edit self) -> Text? {
+  start = @scanner.offset()
+  section = try @enclosed("<![CDATA[", "]]>")
+  current = @open.last()?.name else panic("text is only read inside the root")
+  if section.cut_text("</{current}").1 is some(beyond) and beyond.contains("<![CDATA[") {
+    fail @scanner.error_at(start, "this <![CDATA[ isn't closed before the next one")
+  }
+
+  section
 }
 
 // Returns the element that starts here, or none if the current one ends here.

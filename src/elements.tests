@@ -32,6 +32,7 @@ expect outline("<a><t> 1<!-- <b> -->2<![CDATA[<3>]]></t><t/>4</a>") == "a(' 12<3
 expect outline("<a><skipped><b><skipped/></b></skipped><skipped/><c/></a>") == "a(- - c)"
 expect outline("<a><!-- <b/> --><![CDATA[<b/>]]><?b <b/> ?></a>") == "a"
 expect outline("<a><!-- <?b?> --><?b <!-- c --> ?></a>") == "a"
+expect outline("<t><![CDATA[<![CDATA[<!-- </t>]]></t>") == "'<![CDATA[<!-- </t>'"
 expect outline("\u{feff}<?xml version='1.0'?>\n<!-- c -->\n<!DOCTYPE a>\n<a/>\n<!-- c -->\n") == "a"
 
 test "a damaged document is refused, with the place and the reason" {
