@@ -955,3 +955,60 @@ test "a comment or an instruction that runs on into the next one is refused" wit
       == refusal("t.gpx:7:1: this <? isn't closed before the next one")
   })
 }
+
+fn with_elevation(line: Str, meters: Str) -> Text {
+  "{line.cut_text("<ele>").0}<ele>{meters}</ele></trkpt>"
+}
+
+fn stuck_warning(first: Int, last: Int) -> Text {
+  "turnaround: warning: the elevation never changes from track point {first} to {last}, "
+    + "so hills may be missed\n"
+}
+
+test "a stuck altimeter gets a warning, and the same answer" with scenarios {
+  with_tool(() => {
+    stdout = """
+      Turn around at  46.56000, 7.99674, elevation 1527 m (track point 31 of 31, the trail's end)
+      Distance        7.428 km along the trail
+      Reach it at     14:34, after 49 m up and 0 m down
+      Turn back by    14:44 at the latest
+      Back at         16:05 without a rest, 40 min before sunset
+
+      """
+    stuck = gorge_with((at, line) => if at < 7 { line } else { with_elevation(line, "1527.1") })
+    expect run_on_file(stuck) == CommandResult { stdout, stderr: stuck_warning(7, 31) }
+
+    unknown = gorge_with((_, line) => with_elevation(line, "-1"))
+    expect run_on_file(unknown).stderr == stuck_warning(1, 31)
+
+    zeros = gorge_with((at, line) => if at == 31 { line } else { with_elevation(line, "0") })
+    expect run_on_file(zeros).stderr == stuck_warning(1, 30)
+  })
+}
+
+test "nine points aren't a run, and a missing elevation neither counts in one nor ends it"
+    with scenarios {
+  with_tool(() => {
+    heights = "{"300 ".repeat(9)}{"340 ".repeat(5)}NaN {"340.0 ".repeat(5)}400"
+    var points = List<Text>()
+    for meters in heights.words() {
+      points.push("{decimal(460_000_000 + points.size * 13_523, 7)} 8 {meters}")
+    }
+
+    missing = "turnaround: warning: no elevation at 1 of 21 points, so hills may be missed\n"
+    expect run_on(points.map(point => point[..])).stderr == missing + stuck_warning(10, 20)
+    points[19] = points[19].replace("340.0", "340.001")
+    expect run_on(points.map(point => point[..])).stderr == missing
+  })
+}
+
+test "a run's ends must be 1 km apart, along the trail" with scenarios {
+  with_tool(() => {
+    // The trail goes out and back, and 500 m are 0.0044966018 degrees.
+    var points = List.filled(10, "0 8 5"[..])
+    points[5] = "0.0044966018 8 5"
+    expect run_on(points).stderr == stuck_warning(1, 10)
+    points[5] = "0.004496595 8 5"
+    expect run_on(points).stderr == ""
+  })
+}
