@@ -774,11 +774,11 @@ const trailheads = [
 
 // A track that wanders in uneven steps and sometimes stands still, over jitter and real hills, with
 // some elevations missing. Half of its rises are in whole meters, so that heights often tie.
-fn wandering_track(edit rng: random.Rng) -> List<Fix> {
+fn wandering_track(edit rng: random.Rng, most_points: Int = 16) -> List<Fix> {
   trailhead = trailheads[rng.below(trailheads.size)]
   var north = trailhead.0, east = trailhead.1, height = trailhead.2, fixes = List<Fix>()
   grain = [1, 10][rng.below(2)]
-  for _ in 0..1 + rng.below(16) {
+  for _ in 0..1 + rng.below(most_points) {
     elevation: Int? = if rng.below(5) == 0 { none } else { height }
     fixes.push(Fix { north, east, elevation, starts_segment: rng.below(12) == 0 })
     stride = [0, 5, 300, 900][rng.below(4)]
@@ -1010,5 +1010,35 @@ test "a run's ends must be 1 km apart, along the trail" with scenarios {
     expect run_on(points).stderr == stuck_warning(1, 10)
     points[5] = "0.004496595 8 5"
     expect run_on(points).stderr == ""
+  })
+}
+
+// The altimeter sticks for a few points or for many, and may later stick at the same height again.
+fn sticking_track(edit rng: random.Rng) -> List<Fix> {
+  var fixes = wandering_track(edit rng, most_points: 50), stuck_at = 0, left = 0
+  for edit fix in fixes {
+    height = fix.elevation else continue
+    if left == 0 {
+      stuck_at = [height, height, stuck_at + 1, stuck_at - 1, 0, -10][rng.below(6)]
+      left = [1, 1, 5, 9, 10, 11, 20][rng.below(7)]
+    }
+
+    fix.elevation = stuck_at
+    left -= 1
+  }
+
+  fixes
+}
+
+test "all that's printed for a track whose altimeter sticks matches the model" (seed: u64)
+    with scenarios {
+  var rng = random.new(seed)
+  fixes = sticking_track(edit rng)
+  request = Request { ..request_for(fixes, edit rng), miles: rng.below(2) == 0 }
+  with_tool(() => {
+    write_file("a.gpx", as_gpx(fixes))
+    for asked in [request, Request { ..request, sunset: request.start }] {
+      expect run_command("a.gpx {as_options(asked)}") == expected_result(fixes, asked)
+    }
   })
 }

@@ -369,6 +369,24 @@ fn minutes_leveled(fixes: [Fix], request: Request) -> Int? {
   if longer >= 10 * minute * told.scale { longer.ceil_div(minute * told.scale) } else { none }
 }
 
+// Tries every first point from the start, and with it every last point from the end.
+fn unchanging_run(fixes: [Fix]) -> (Int, Int)? {
+  for first, fix in fixes {
+    height = fix.elevation else continue
+    for last in reverse first..fixes.size {
+      recorded = fixes[first..last + 1].filter_map(later => later.elevation)
+      if fixes[last].elevation is not none
+          and recorded.size >= 10
+          and recorded.all(other => other == height)
+          and distance_to(fixes, last) - distance_to(fixes, first) >= 1_000_000 {
+        return (first + 1, last + 1)
+      }
+    }
+  }
+
+  none
+}
+
 pub fn warnings(fixes: [Fix], request: Request) -> Text {
   var lines = List<Text>()
   missing = fixes.count(fix => fix.elevation is none)
@@ -379,6 +397,11 @@ pub fn warnings(fixes: [Fix], request: Request) -> Text {
   segments = 1 + fixes[1..].count(fix => fix.starts_segment)
   if segments > 1 {
     lines.push("the track has {segments} segments, which were joined by straight lines")
+  }
+
+  if request.climb + request.descent > 0 and unchanging_run(fixes) is some((first, last)) {
+    run = "from track point {first} to {last}"
+    lines.push("the elevation never changes {run}, so hills may be missed")
   }
 
   if minutes_leveled(fixes, request) is some(minutes) {
