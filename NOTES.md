@@ -31,6 +31,9 @@
   whose track is under 1 m long, which is told that it never leaves its first point.
 - Positions aren't smoothed, so a recording that wanders makes the trail longer.
 - A single bad reading that's off by a whole hill counts as a hill, which turns the hiker back early.
+- The warning of an elevation that never changes compares elevations by their values, to the nearest
+  millimeter, and uses the track points' distances rounded up to one. A run carries on across
+  segments and tracks, and is named by its first and last points that have an elevation.
 - A point that leaves exactly the margin is safe.
 - When there's no turnaround, the reason given is always that the start leaves no time to walk. The
   sentence names the stay if that's above 0, even when it's only the default of one rest.

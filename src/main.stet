@@ -1,6 +1,7 @@
 import cli
 import io
 import system
+import ./altimeter
 import ./clock { ClockTime }
 import ./gpx
 import ./plan
@@ -204,6 +205,9 @@ fn main() -> u8 {
   }
 
   for warning in report.warnings(track) { warn(warning) }
+  if not hike.pace.ignores_hills() and altimeter.stuck_run(track.points, profile) is some(run) {
+    warn(report.stuck_altimeter(run))
+  }
 
   choice = plan.last_safe_turnaround(hike, profile)
   if choice is some(turn) and options.min_hill is none {

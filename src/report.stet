@@ -1,4 +1,5 @@
 // Words the answer for the hiker.
+import ./altimeter { Run }
 import ./gpx { Position, Track }
 import ./plan { Hike, Row, Turnaround }
 import ./trail
@@ -89,6 +90,11 @@ pub fn warnings(track: Track) -> List<Text> {
   }
 
   messages
+}
+
+pub fn stuck_altimeter(run: Run) -> Text {
+  "the elevation never changes from track point {run.first + 1} to {run.last + 1}, "
+    + "so hills may be missed"
 }
 
 pub fn low_hills(min_hill_meters: Int, minutes: i128) -> Text {

@@ -56,7 +56,7 @@ pub fn profile(points: [TrackPoint], min_hill: hills.Height) -> List<Station> {
 // Some programs write 0 for a height that they don't know, so a track with no other height can only
 // be timed if hills add nothing.
 pub fn check_heights(points: [TrackPoint], pace: Pace) {
-  if pace.climb == 0 and pace.descent == 0 { return }
+  if pace.ignores_hills() { return }
   if not points.any(point => point.elevation is some(height) and height != 0) {
     fail TrailError.all_zero
   }

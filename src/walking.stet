@@ -79,6 +79,8 @@ pub type Rate = Minutes where it >= 0, "can't be negative"
 // The minutes for each kilometer, and those added for each 100 m of climb and of descent.
 pub data Pace { level: Rate, climb: Rate, descent: Rate }
 
+pub fn Pace.ignores_hills(self) -> Bool { @climb == 0 and @descent == 0 }
+
 // A tick is the time to walk a millimeter at a thousandth of a minute per kilometer.
 pub const ticks_per_minute = 1_000_000_000
 
