@@ -1042,3 +1042,19 @@ test "all that's printed for a track whose altimeter sticks matches the model" (
     }
   })
 }
+
+test "an option that's given twice is refused, even with the same value" with scenarios {
+  usual = "t.gpx --start 13:00 --sunset 16:45 --margin 30 --pace 12 --climb 10 --descent 2"
+  with_tool(() => {
+    write_file("t.gpx", gorge_file)
+    expect run_command("{usual} --sunset 20:00") == refusal("--sunset was given twice (see --help)")
+
+    full = "{usual} --min-hill 5 --rest 10 --rest-every 50 --stay 20 --timetable 1"
+    expect run_command(full).exit_code == 0
+    for pair in full.words().list()[1..].chunks(2) {
+      twice = refusal("{pair[0]} was given twice (see --help)")
+      expect run_command("{full} {pair.join(" ")}") == twice
+      expect run_command("{pair.join("=")} {full}") == twice
+    }
+  })
+}
