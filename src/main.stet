@@ -188,7 +188,7 @@ fn main() -> u8 {
       and any report.no_turnaround(_) returned answer { io.printed() == answer.bytes }
   }
 
-  options = cli.read<Options>("turnaround") catch e { return cli.report(e) }
+  options = cli.read<Options>("turnaround", reject_repeats: true) catch e { return cli.report(e) }
   name = options.file.text()
   contents = io.read(options.file.path()) catch e { return complain(bad_input, "{e.unquoted()}") }
   track = gpx.read(contents) catch e {

@@ -19,10 +19,15 @@ fn with_tool(scene: fn()) {
   scenarios.run(main, autostart: false, files: [("canyon.gpx", canyon)], scene)
 }
 
-// An option in `arguments` overrides the usual one.
-fn run(arguments: Str) -> CommandResult {
-  usual = "--start 13:00 --sunset 16:30 --margin 30 --pace 12 --climb 10 --descent 2"
-  run_command("{usual} {arguments}")
+// Adds each of the usual options that isn't in `arguments`.
+fn run(arguments: Str, sunset: Str = "16:30") -> CommandResult {
+  usual = "--start 13:00 --sunset {sunset} --margin 30 --pace 12 --climb 10 --descent 2"
+  var command = ""
+  for pair in usual.words().list().chunks(2) {
+    if not arguments.words().has(pair[0]) { command.add("{pair.join(" ")} ") }
+  }
+
+  run_command(command + arguments)
 }
 
 fn refusal(message: Str) -> CommandResult {
@@ -362,8 +367,8 @@ test "bad rests are refused" with scenarios {
   with_tool(() => {
     expect run_on(plain, "--rest 10") == refusal("--rest needs --rest-every (see --help)")
     expect run_on(plain, "--rest-every 50") == refusal("--rest-every needs --rest (see --help)")
-    for option in ["--rest", "--rest-every"] {
-      given = "--rest 10 --rest-every 50 {option}"
+    for (other, option) in [("--rest-every 50", "--rest"), ("--rest 10", "--rest-every")] {
+      given = "{other} {option}"
       expect run_on(plain, "{given} 0") == refusal("{option} must be 1 to 1440 (see --help)")
       expect run_on(plain, "{given} 1441") == refusal("{option} must be 1 to 1440 (see --help)")
       expect run_on(plain, "{given} 1.5") == refusal("{option} has to be an integer (see --help)")
@@ -928,7 +933,7 @@ fn gorge_with(rewrite: fn(Int, Str) -> Text) -> Text {
 // Runs README.md's first command on this file.
 fn run_on_file(file: [u8], arguments: Str = "") -> CommandResult {
   write_file("t.gpx", file)
-  run("t.gpx --sunset 16:45 {arguments}")
+  run("t.gpx {arguments}", sunset: "16:45")
 }
 
 fn gorge_answer() -> CommandResult {

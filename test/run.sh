@@ -11,12 +11,13 @@ awk 'BEGIN {
   print "</trkseg></trk></gpx>"
 }' > long.gpx
 
+hiker='--start 08:00 --margin 30 --pace 12'
+
 # Takes the exit code to expect, the file, the sunset and any other options.
 run() {
   wanted=$1 file=$2 sunset=$3 code=0
   shift 3
-  "$PROGRAM" "$file" --start 08:00 --sunset "$sunset" --margin 30 --pace 12 --climb 10 --descent 2 \
-    "$@" 2> err || code=$?
+  "$PROGRAM" "$file" $hiker --sunset "$sunset" --climb 10 --descent 2 "$@" 2> err || code=$?
   [ "$code" = "$wanted" ] ||
     { echo "expected exit code $wanted, but got $code: $(cat err)" >&2; exit 1; }
 }
@@ -46,20 +47,6 @@ expect_text out '12:00, after 0 ft up and 0 ft down'
 expect_text out ' 1.00 mi  reach 08:19  turn back by 15:40  homeward 15:40'
 [ "$(grep -c homeward out)" = 13 ]
 
-# The longest timetable there can be: a whole day at the fastest pace, to and fro across the Earth.
-awk 'BEGIN {
-  print "<gpx><trk><trkseg>"
-  for (i = 0; i <= 40; i++) printf "<trkpt lat=\"0\" lon=\"%d\"><ele>5</ele></trkpt>\n", i % 2 * 179
-  print "</trkseg></trk></gpx>"
-}' > far.gpx
-run 0 far.gpx 23:59 --start 00:00 --margin 0 --pace 0.001 --timetable 0.1 |
-  awk 'END { print NR - 6 " rows, to " $0 }' > out
-expect_text out '7195000 rows, to 719500.000 km  reach 11:59  turn back by 11:59  homeward 11:59'
-
-run 0 far.gpx 23:59 --start 00:00 --margin 0 --pace 0.001 --timetable 0.1 --miles |
-  awk 'END { print NR - 6 " rows, to " $0 }' > out
-expect_text out '7195000 rows, to 447076.57 mi  reach 11:59  turn back by 11:59  homeward 11:59'
-
 run 1 long.gpx 08:30 > out
 expect_text out 'No safe turnaround'
 
@@ -72,3 +59,18 @@ if [ -w /dev/full ]; then
   run 3 cut.gpx 16:30 > /dev/full
   expect_text err 'the answer was lost'
 fi
+
+# The longest timetable there can be: a whole day at the fastest pace, to and fro across the Earth.
+awk 'BEGIN {
+  print "<gpx><trk><trkseg>"
+  for (i = 0; i <= 40; i++) printf "<trkpt lat=\"0\" lon=\"%d\"><ele>5</ele></trkpt>\n", i % 2 * 179
+  print "</trkseg></trk></gpx>"
+}' > far.gpx
+hiker='--start 00:00 --margin 0 --pace 0.001'
+run 0 far.gpx 23:59 --timetable 0.1 |
+  awk 'END { print NR - 6 " rows, to " $0 }' > out
+expect_text out '7195000 rows, to 719500.000 km  reach 11:59  turn back by 11:59  homeward 11:59'
+
+run 0 far.gpx 23:59 --timetable 0.1 --miles |
+  awk 'END { print NR - 6 " rows, to " $0 }' > out
+expect_text out '7195000 rows, to 447076.57 mi  reach 11:59  turn back by 11:59  homeward 11:59'
