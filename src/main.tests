@@ -1063,3 +1063,35 @@ test "an option that's given twice is refused, even with the same value" with sc
     }
   })
 }
+
+const no_fix = "this track point is at latitude 0, longitude 0, which a receiver with no fix writes"
+
+test "a track point with no fix is refused" with scenarios {
+  with_tool(() => {
+    lost = "<trkpt lat='0.0' lon='0'><ele>0</ele></trkpt>"
+    expect run_on_file(gorge_with((at, line) => if at == 1 { "{lost}\n{line}" } else { line }))
+      == refusal("t.gpx:7:1: {no_fix}")
+  })
+}
+
+test "the equator and the prime meridian are fine, and so is a waypoint with no fix"
+    with scenarios {
+  with_tool(() => {
+    file = """
+      <gpx><wpt lat="0" lon="0"/><trk><trkseg>
+      <trkpt lat="0" lon="0.01"><ele>20</ele></trkpt>
+      <trkpt lat="0.01" lon="0"><ele>80</ele></trkpt>
+      <trkpt lat="0.02" lon="0"><ele>45</ele></trkpt>
+      </trkseg></trk></gpx>
+      """
+    stdout = """
+      Turn around at  0.02000, 0.00000, elevation 45 m (track point 3 of 3, the trail's end)
+      Distance        2.684 km along the trail
+      Reach it at     13:38, after 60 m up and 35 m down
+      Turn back by    15:38 at the latest
+      Back at         14:16 without a rest, 149 min before sunset
+
+      """
+    expect run_on_file(file) == CommandResult { stdout }
+  })
+}
