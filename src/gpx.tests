@@ -436,3 +436,28 @@ test "a CDATA section that's left open loses no point" {
 
   expect track.points.size == 5
 }
+
+const zeros = ["0", "0.0000000", "-0", "-0.0", " +0 ", "0e5"]
+const near_zero = ["0.0000001", "-1e-300", "1"]
+
+test "a file is refused at its first track point with no fix, and only if it has one" (seed: u64) {
+  var rng = random.new(seed)
+  var points = "", first_lost: Int? = none
+  for line in 1..=4 {
+    (is_on_equator, is_on_meridian) = (rng.below(2) == 0, rng.below(2) == 0)
+    lat = if is_on_equator { zeros[rng.below(6)] } else { near_zero[rng.below(3)] }
+    lon = if is_on_meridian { zeros[rng.below(6)] } else { near_zero[rng.below(3)] }
+    if is_on_equator and is_on_meridian and first_lost is none { first_lost = line }
+    elevation = ["", "<ele>0</ele>", "<ele>1500</ele>"][rng.below(3)]
+    points.add("<trkpt lat='{lat}' lon='{lon}'>{elevation}</trkpt>\n")
+    points.add(["", "</trkseg></trk><wpt lat='0' lon='0'/><trk><trkseg>"][rng.below(2)])
+  }
+
+  track = read(in_segment(points)) catch e {
+    expect first_lost == e.line and e.message.contains("no fix")
+    return
+  }
+
+  expect first_lost is none
+  expect track.points.size == 4
+}

@@ -871,6 +871,11 @@ fn as_options(request: Request) -> Text {
 }
 
 fn expected_result(fixes: [Fix], request: Request) -> CommandResult {
+  if fixes.find_where(fix => fix.north == 0 and fix.east == 0) is some(at) {
+    line = 2 + at + fixes[..at + 1].count(fix => fix.starts_segment)
+    return refusal("a.gpx:{line}:1: {no_fix}")
+  }
+
   if model.flaw(fixes, request) is some(reason) { return refusal("a.gpx: {reason}") }
   (exit_code, stdout) = model.answer(fixes, request)
   CommandResult { exit_code, stdout, stderr: model.warnings(fixes, request) }
