@@ -114,6 +114,11 @@ fn read_point(edit reader: Reader, root: Element, point: Element) -> TrackPoint 
       else fail in_element.error(element, "an elevation must be from -1000 to 10000 meters")
   })
 
+  if latitude == 0.0 and longitude == 0.0 {
+    reason = "this track point is at latitude 0, longitude 0, which a receiver with no fix writes"
+    fail reader.error(point, reason)
+  }
+
   TrackPoint { position: Position { latitude, longitude }, elevation }
 }
 
