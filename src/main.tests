@@ -1100,3 +1100,18 @@ test "the equator and the prime meridian are fine, and so is a waypoint with no 
     expect run_on_file(file) == CommandResult { stdout }
   })
 }
+
+test "blank space between points may be written as any reference" with scenarios {
+  blank = each("&#x0D;&#x0A;", "&#9;&#9;", "&#32;&#32;", "&#160;&#xa0;", "&#0013;&#x0020;")
+  with_tool(() => {
+    expect run_on_file(gorge_with((_, line) => line + blank)) == gorge_answer()
+  })
+}
+
+test "Latin-1 may have no-break spaces between points, or a little text" with scenarios {
+  indent = each("\u{a0}", "é").repeat(3)
+  text = gorge_with((_, line) => indent + line.trim()).replace("UTF-8", "ISO-8859-1")
+  with_tool(() => {
+    expect run_on_file(text.char_list().map(c => u8(Int(c)))) == gorge_answer()
+  })
+}
