@@ -461,3 +461,62 @@ test "a file is refused at its first track point with no fix, and only if it has
   expect first_lost is none
   expect track.points.size == 4
 }
+
+fn as_latin1(text: Str) -> List<u8> { text.char_list().map(c => u8(Int(c))) }
+
+fn in_every_encoding(document: Str) -> List<List<u8>> {
+  text = "<?xml version='1.0' encoding='UTF-8'?>\n{document}"
+  units = "\u{feff}{text.replace("UTF-8", "UTF-16")}".to_utf16()
+  [
+    concat([text]),
+    concat(["\u{feff}", text]),
+    as_latin1(text.replace("UTF-8", "ISO-8859-1")),
+    as_latin1(text.replace("UTF-8", "latin1")),
+    units.flat_map(unit => unit.le_bytes()),
+    units.flat_map(unit => unit.be_bytes()),
+  ]
+}
+
+fn drawn_blank(edit rng: random.Rng) -> Text {
+  code = [9, 10, 13, 32, 160][rng.below(5)]
+  padding = "0".repeat([0, 1, 30][rng.below(3)])
+  match rng.below(5) {
+    0 => "&#{padding}{code};"
+    1 => "&#x{padding}{code.hex(1)};"
+    2 => "&#x{padding}{code.hex(1).upper_ascii()};"
+    else => "{Char(u8(code))}"
+  }
+}
+
+// Some of these look like blank references, and some like UTF-8 when they're saved as Latin-1.
+const other_texts = [",", "é", "É", "Â", "Ã©", "\u{85}", "&#33;", "&#20;", "&#xA", "&#;", "&#+9;"]
+
+test "any blank space and seven bytes of other text pass, in every encoding" (seed: u64) {
+  var rng = random.new(seed), between = "", other_bytes = 0
+  for _ in 0..rng.below(12) {
+    if rng.below(3) > 0 {
+      between.add(drawn_blank(edit rng))
+    } else {
+      other = other_texts[rng.below(other_texts.size)]
+      between.add(other)
+      other_bytes += other.size
+    }
+  }
+
+  // Each | is a place for it.
+  form = "<gpx>|<trk>|<trkseg>|<trkpt lat='1' lon='2'>|<ele>3</ele>|</trkpt>|</trkseg></trk></gpx>"
+  pieces = form.split('|').list()
+  place = 1 + rng.below(pieces.size - 1)
+  before = pieces[..place].join("")
+  for file in in_every_encoding(before + between + pieces[place..].join("")) {
+    track = read(file) catch e {
+      expect other_bytes > 7
+      expect "{e.line}:{e.column} {e.message}"
+        == "2:{before.size + 1} expected a tag, but found text"
+      continue
+    }
+
+    expect other_bytes <= 7
+    expect track.points == [point(1.0, 2.0, 3000)]
+  }
+}
