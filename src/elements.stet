@@ -6,22 +6,8 @@ import scan { ParseError }
 
 const spaces = ascii_set(" \t\r\n")
 const name_enders = ascii_set(" \t\r\n<>/=\"'")
+const hex_digits = ascii_set("0123456789abcdefABCDEF")
 const forbidden = ascii_set_where(byte => byte < ' ' and byte is not '\t' | '\r' | '\n')
-
-// Spaces, with the no-break one and the references that some programs write for a line's end.
-const blanks = [
-  " ",
-  "\t",
-  "\r",
-  "\n",
-  "\u{a0}",
-  "&#13;",
-  "&#10;",
-  "&#xD;",
-  "&#xA;",
-  "&#xd;",
-  "&#xa;",
-]
 
 // Scripts leave a comma or the like between elements. Any point is longer than this.
 const most_stray_bytes = 7
@@ -93,11 +79,25 @@ pub fn Reader.next_child(edit self) -> Element? {
   @next_tag()
 }
 
+// Counts all but the spaces, tabs, line ends and no-break spaces, however those are written.
 fn stray_bytes(text: Str) -> Int {
-  if text.trim().is_empty() { return 0 }
-  var rest: Text = text
-  for blank in blanks { rest = rest.replace(blank, "") }
-  rest.size
+  var scanner = scan.new(text.trim()), total = 0
+  loop {
+    start = scanner.offset()
+    code = eat_reference(edit scanner) else Int(scanner.next() else return total)
+    if code is not 0x20 | 0x09 | 0x0d | 0x0a | 0xa0 { total += scanner.offset() - start }
+  }
+}
+
+// If a reference such as &#13; or &#x0D; comes next, consumes it and returns its number.
+fn eat_reference(edit scanner: scan.Scanner) -> Int? {
+  var ahead = scanner
+  if not ahead.eat("&#") { return none }
+  radix = if ahead.eat("x") { 16 } else { 10 }
+  code = try ahead.eat_while(hex_digits).parse_digits(radix)
+  if not ahead.eat(";") { return none }
+  scanner = ahead
+  code
 }
 
 // Enters the next element at any depth inside an open one. If there are no more, it leaves that
