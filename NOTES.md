@@ -5,6 +5,8 @@
   every other answer as before. But `<name><![CDATA[a]></name>` in one point hides all the points up
   to the next such name, and rule 6 outranks the ticket. So a section is refused if it holds its own
   element's end tag and then another `<![CDATA[`, though XML allows that.
+- Should eight `ÿ` in a row be allowed in Latin-1, as rule 11 asks? They're the same bytes as a wiped
+  block, which can hide points, so rule 6 wins and the file is refused.
 
 ## Rules that must always hold
 1. If I turn around where and when it says, even between points, and take my rests and my stay as
@@ -23,6 +25,7 @@
    from 0 there, I'm back with my whole margin.
 9. `--miles` changes neither the coordinates nor any time that's printed.
 10. A comment that I failed to close never loses my points up to the next one.
+11. The same text gets the same answer in every accepted encoding.
 
 ## Other rules
 - The walk starts at the file's first track point. All tracks and segments are walked in the file's
@@ -56,12 +59,16 @@
   The three rates can have up to three decimal places.
 - An elevation that's neither missing nor a number from -1,000 to 10,000 m gets the file refused, as
   does a position that isn't on the globe. A placeholder goes by its value, so -9999.0 is missing.
-- A file may be UTF-8, Latin-1, or UTF-16 with a byte-order mark. It's refused if its DOCTYPE has
-  declarations, or if a track point's number is written with a reference such as `&#46;`.
+- A byte-order mark decides a file's encoding. Without one, a file that declares Latin-1 is read as
+  that, even if it was saved as UTF-8. Any other is UTF-8, unless its bad bytes are at least as many
+  as its good characters beyond ASCII, and then it's Latin-1.
+- A file is refused if its DOCTYPE has declarations, or if a track point's number is written with a
+  reference such as `&#46;`.
+- A no-break space or a reference isn't blank space in a tag, beside a number or outside `<gpx>`.
 - A file with eight bytes in a row that are all 0, or all 0xFF, has been partly wiped, and is
   refused. So is one with a control character anywhere, other than a tab or a line's end.
-- Between tracks, segments or points, or the parts of a point, a file may have blank space and up to
-  seven bytes of other text, such as a comma. With more, or with a stray `>`, it's refused.
+- Between tracks, segments or points, or the parts of a point, a stray `>` gets a file refused. A
+  reference there that isn't blank counts as it's written, so `&#233;` is six of the seven bytes.
 - A file is refused if a track, segment or point is out of its place, however deep, or if anything
   else inside a track has a `lat`, apart from a waypoint. Extensions aren't searched for those.
 - An element is GPX's own if it's in the namespace of `<gpx>`, in that of GPX 1.0 or 1.1, or in none,

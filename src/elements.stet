@@ -40,7 +40,10 @@ pub type Reader {
   is_self_closed: Bool = false,  // The innermost open element was written as <name/>.
 }
 
-pub fn Reader.new(document: Str) -> Reader { Reader { scanner: scan.new(document) } }
+// A byte-order mark is no part of the text, so it doesn't count as a column.
+pub fn Reader.new(document: Str) -> Reader {
+  Reader { scanner: scan.new(document.trim_prefix("\u{feff}")) }
+}
 
 pub fn Reader.error(self, element: Element, message: Str) -> ParseError {
   @scanner.error_at(element.offset, message)
@@ -53,7 +56,6 @@ pub fn Reader.root(edit self) -> Element {
     fail @scanner.error_at(at, "there's a control character here, so the file is damaged")
   }
 
-  _ = @scanner.eat("\u{feff}")
   @skip_outside_root()
   if @scanner.eat("<!DOCTYPE") {
     // Declarations can define entities, which could hide elements from this reader.

@@ -40,6 +40,7 @@ test "a damaged document is refused, with the place and the reason" {
   expect refusal("lat,lon") == "1:1 this isn't an XML file"
   expect refusal("<a>\n<b></a>") == "2:4 expected </b>"
   expect refusal("<a><b/>") == "1:8 the file ends before </a>"
+  expect refusal("\u{feff}<a><b/>") == "1:8 the file ends before </a>"
   expect refusal("<a><b") == "1:6 this tag is malformed or cut short"
   expect refusal("<a/><a/>") == "1:5 there's more after the document's end"
   expect refusal("<a><!-- </a>") == "1:4 this <!-- is never closed"

@@ -1,6 +1,7 @@
 // Reads the track points of a GPX 1.0 or 1.1 file.
 import scan
 import ./elements { Element, Reader }
+import ./encoding
 import ./walking { Elevation }
 
 pub type Latitude = F64 where -90.0 <= it <= 90.0
@@ -12,11 +13,12 @@ pub data TrackPoint { position: Position, elevation: Elevation? }
 pub data Track { points: List<TrackPoint> = [], segments: Int = 0 }
 
 pub fn read(file: [u8]) -> Track {
-  document = decoded(file)
   if wiped_at(file) is some(at) {
-    fail scan.new(document).error_at(decoded(file[..at]).size, "part of the file has been wiped")
+    intact = encoding.decode(file[..at])
+    fail scan.new(intact).error_at(intact.size, "part of the file has been wiped")
   }
 
+  document = encoding.decode(file)
   var reader = Reader(document)
   root = reader.root()
 
@@ -41,16 +43,6 @@ pub fn read(file: [u8]) -> Track {
 // A failed write or memory card leaves a block of zeros or of 0xff, and the tags on either side of
 // it may happen to match. No text has eight of those in a row, and fewer can't hide a point.
 fn wiped_at(file: [u8]) -> Size? { file.find_bytes([0x00; 8]) else file.find_bytes([0xff; 8]) }
-
-// Apart from UTF-16, every encoding that GPX files use writes tags and numbers in ASCII. Other
-// characters are only in names and descriptions, so it doesn't matter if they're lost.
-fn decoded(file: [u8]) -> Text {
-  if file.be16(0) is not some(0xfeff | 0xfffe) { return file.utf8_lossy() }
-  is_big_endian = file[0] == 0xfe
-  Text.from_utf16(file.chunks(2).filter_map(pair => {
-    if is_big_endian { pair.be16(0) } else { pair.le16(0) }
-  }))
-}
 
 // GPX's own elements are in the root's namespace, in that of either version of GPX, or in none.
 fn is_gpx(element: Element, root: Element) -> Bool {
