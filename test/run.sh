@@ -50,6 +50,13 @@ expect_text out ' 1.00 mi  reach 08:19  turn back by 15:40  homeward 15:40'
 run 1 long.gpx 08:30 > out
 expect_text out 'No safe turnaround'
 
+# The same track in Latin-1, with odd blank space and an altimeter that sticks at its second point.
+LC_ALL=C sed -e '3,$s/<ele>[0-9]*/<ele>500/' -e "s/^<trkpt/$(printf '\240\240\240')\&#x09;&/" \
+  long.gpx > stuck.gpx
+run 0 stuck.gpx 16:30 > out
+expect_text out '20.000 km along the trail'
+expect_text err 'never changes from track point 2 to 1000000,'
+
 head -n 1000 long.gpx > cut.gpx
 run 2 cut.gpx 16:30 > out
 expect_text err 'the file ends before </trkseg>'
@@ -63,7 +70,7 @@ fi
 # The longest timetable there can be: a whole day at the fastest pace, to and fro across the Earth.
 awk 'BEGIN {
   print "<gpx><trk><trkseg>"
-  for (i = 0; i <= 40; i++) printf "<trkpt lat=\"0\" lon=\"%d\"><ele>5</ele></trkpt>\n", i % 2 * 179
+  for (i = 0; i <= 40; i++) printf "<trkpt lat=\"0\" lon=\"%d\"><ele>5</ele></trkpt>\n", i % 2 ? 180 : 1
   print "</trkseg></trk></gpx>"
 }' > far.gpx
 hiker='--start 00:00 --margin 0 --pace 0.001'
