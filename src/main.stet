@@ -117,6 +117,20 @@ fn main() -> u8 {
     }
   }
 
+  // Unless hills take no time, that track is searched for a stuck altimeter, and the hiker is
+  // warned.
+  claim before plan.last_safe_turnaround(hike, _) {
+    (altimeter.stuck_run called) == (hike.pace.climb > 0 or hike.pace.descent > 0)
+  }
+
+  claim before altimeter.stuck_run(points, profile) {
+    any trail.profile(same, _) returned stations { identical(same, points) and stations == profile }
+  }
+
+  claim after altimeter.stuck_run(_, _) returned some(run) {
+    any report.stuck_altimeter(said) returned warning { said == run and warn(warning) called }
+  }
+
   // Unless the hiker chose the smallest hill, the same walk is timed again with hills from 3 m.
   claim if result == found {
     any cli.read<Options>(_, _, _, _, _) returned options {
