@@ -23,7 +23,6 @@ proof fn farther_is_later(hike: Hike, profile: [Station], near: Place, far: Plac
   share_is_within(profile, far, far_out + far_home)
   share_is_within(profile, near, near_out)
   share_is_within(profile, near, near_home)
-  share_is_within(profile, near, near_out + near_home)
   if near.index < far.index {
     // The way to the far place has the whole of the near one's leg.
     legs_add_up(pace, profile, near.index, far.index)
