@@ -181,6 +181,7 @@ fn Reader.text_before_tag(edit self, is_between_children: Bool = false) -> Text 
     }
 
     text.add(plain)
+    if @scanner.rest.get(1) is not some('!' | '?') { return text }  // A shortcut for plain tags.
     if @cdata_section() is some(section) {
       text.add(section)
     } else if not @skip_comment_or_instruction() {
