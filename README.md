@@ -28,6 +28,8 @@ prints
 | `--timetable` | optional: kilometers between the rows of a timetable, at least 0.1, with up to three decimal places |
 | `--miles` | optional: answer in miles and feet. It changes only what's printed |
 
+An option that's given twice is refused, even with the same value.
+
 It exits with 0 if it found a point, 1 if it says that none is safe, 2 for a bad option or file, and
 3 if the answer couldn't be written.
 
@@ -130,7 +132,32 @@ So is a track whose elevations are all 0, apart from missing ones, since some pr
 they don't know. For a walk that really is at sea level, give `--climb 0 --descent 0`. A 0 among
 other heights is real.
 
+If 10 or more points in a row have the same recorded elevation, and the first and last are at least
+1 km apart along the trail, the altimeter may have stuck:
+
+    turnaround: warning: the elevation never changes from track point 7 to 31, so hills may be missed
+
+The ground could really be that flat, so this changes neither the answer nor the exit code. It names
+only the first such run, at its full length. A point with a missing elevation neither counts in a run
+nor ends it. You get it whether or not there's a turnaround, but not with `--climb 0 --descent 0`. It
+comes after the other warnings about the file, and before that of low hills.
+
+## The file
+It may be UTF-8, Latin-1, or UTF-16 with a byte-order mark, and the same text gets the same answer in
+each. A damaged file is refused, with the line of the damage. That includes:
+- A comment that holds another `<!--`, or an instruction that holds another `<?`, since a mistyped end
+  would hide your points up to the next one. The line is the outer one's. Other comments may hold
+  `--` or whole points.
+- For the same reason, a CDATA section that holds its element's end tag and then another `<![CDATA[`.
+- A track point whose latitude and longitude are both exactly 0, which a receiver with no fix writes.
+  Other points on the equator or the prime meridian are fine, and waypoints don't count.
+- More than seven bytes of text in one gap between tracks, segments, points or a point's parts, counted
+  as UTF-8 would write it. Spaces, tabs, line ends and no-break spaces don't count, even as decimal or
+  hexadecimal references, such as `&#9;` or `&#x0D;`.
+
 ## Limits
+- Other wrong positions and heights are still believed, and can send you too far. A stale fix gets no
+  warning, and nor does an altimeter that drifts, or sticks for fewer than 10 points or under 1 km.
 - A long leg gets no warning. If points are few, or were cut out, the even slope can miss a hill.
 - The whole file is the way out. If it already goes out and back, or has its track twice, the
   turnaround can be on the way home.
@@ -204,6 +231,10 @@ hills, and real humps that are lower aren't timed at all.
 timed on the profile at 3 m. The warning is issued if that's at least 10 minutes more walking, and
 its number is the exact difference, rounded up.
 
+**The warning of a stuck altimeter:** unless `--climb` and `--descent` are both 0, it's issued for any
+accepted track that has a run as described above. The run that it's given is the first, at its full
+length.
+
 **The command:**
 - It works all of that out from your track and your options, as they were read.
 - `--miles` picks the answer's units, and plays no part in choosing the turnaround or the rows.
@@ -214,17 +245,19 @@ its number is the exact difference, rounded up.
 
 **Only tested:**
 - Reading the options and the GPX file, and so leaving out waypoints and extensions, and refusing
-  damage. Sample files are cut short, wiped and overwritten at every position, and their elements are
-  renamed, wrapped and put in other namespaces. Damage that leaves the tags in order can go
-  unnoticed: a changed digit, points that were cut out or replaced by spaces, or text written from
-  the middle of one point to the same place in another.
+  damage, a point with no fix or a repeated option. Sample files are cut short, wiped and overwritten
+  at every position, and their elements are renamed, wrapped and put in other namespaces. Others are
+  drawn with comments left open, or with blank space in each encoding. Damage that leaves the tags in
+  order can go unnoticed: a changed digit, points that were cut out or replaced by spaces, or text
+  written from the middle of one point to the same place in another.
 - That the units agree with the options' minutes, kilometers and meters.
 - The words and numbers in the reports, the timetable and the warnings, including the position and
   elevation between two points. Adding up the climb and descent is proved, but not that it's done as
   far as the right place.
 - That `--miles` changes no coordinate, time or warning that's printed, and that each figure is shown
   with its own unit and on its own line.
-- That a good file gets an answer at all, and that a warning is printed only when it's due.
+- That a good file gets an answer at all, and that a warning is printed only when it's due, and in its
+  order.
 
 For those, all that the command prints is compared with a slow model, on drawn tracks that wander,
 stand still, jitter and lack elevations, with and without rests, a stay and a timetable, and in both
