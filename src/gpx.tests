@@ -1,4 +1,5 @@
 import random
+import ./encoding { as_latin1, as_utf16_be, as_utf16_le, in_every_encoding }
 
 fn point(latitude: Latitude, longitude: Longitude, elevation: Elevation?) -> TrackPoint {
   TrackPoint { position: Position { latitude, longitude }, elevation }
@@ -181,11 +182,10 @@ test "NaN in any letter case is a missing elevation" {
 }
 
 test "Latin-1 and UTF-16 are read too" {
-  characters = from_a_device.char_list().map(c => u8(Int(c)))
   expected = read(from_a_device)
-  expect read(characters) == expected
-  expect read(concat([[0xff, 0xfe], characters.flat_map(byte => [byte, 0])])) == expected
-  expect read(concat([[0xfe, 0xff], characters.flat_map(byte => [0, byte])])) == expected
+  expect read(as_latin1(from_a_device)) == expected
+  expect read(as_utf16_le(from_a_device)) == expected
+  expect read(as_utf16_be(from_a_device)) == expected
 }
 
 test "a bad position is refused" {
@@ -313,7 +313,7 @@ test "a file with a wiped block anywhere is refused" {
   blank: u8 = each(0x00, 0xff)
   size = each(8, 512)
   text = logged_points(12)
-  file = each(copy text.bytes, concat([[0xff, 0xfe], text.bytes.flat_map(byte => [byte, 0])]))
+  file = each(copy text.bytes, as_utf16_le(text))
   for at in 0..=file.size - size {
     expect read(concat([file[..at], List.filled(size, blank), file[at + size..]])) fails _
   }
@@ -343,7 +343,7 @@ test "any pattern that's written over whole points is refused" (seed: u64) {
     .map(byte => if byte.is_space() or byte == 0xa0 { u8('x') } else { byte })
   for at in 0..(1 + rng.below(3)) * form.size { file[start + at] = pattern[at % pattern.size] }
   expect read(file) fails _
-  expect read(concat([[0xff, 0xfe], file.flat_map(byte => [byte, 0])])) fails _
+  expect read(as_utf16_le(Text.from_latin1(file))) fails _
 }
 
 test "a block with a byte that text never has is refused, wherever it lands" (seed: u64) {
@@ -460,21 +460,6 @@ test "a file is refused at its first track point with no fix, and only if it has
 
   expect first_lost is none
   expect track.points.size == 4
-}
-
-fn as_latin1(text: Str) -> List<u8> { text.char_list().map(c => u8(Int(c))) }
-
-fn in_every_encoding(document: Str) -> List<List<u8>> {
-  text = "<?xml version='1.0' encoding='UTF-8'?>\n{document}"
-  units = "\u{feff}{text.replace("UTF-8", "UTF-16")}".to_utf16()
-  [
-    concat([text]),
-    concat(["\u{feff}", text]),
-    as_latin1(text.replace("UTF-8", "ISO-8859-1")),
-    as_latin1(text.replace("UTF-8", "latin1")),
-    units.flat_map(unit => unit.le_bytes()),
-    units.flat_map(unit => unit.be_bytes()),
-  ]
 }
 
 fn drawn_blank(edit rng: random.Rng) -> Text {

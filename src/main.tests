@@ -1,6 +1,7 @@
 // These tests run the real main on a simulated machine.
 import random
 import server/scenarios { CommandResult, run_command, write_file }
+import ./encoding { as_latin1 }
 import ./model { Fix, Request, decimal }
 
 // A track that runs due north, with a point every 0.009 degrees, which is 1,000.76 m.
@@ -1111,7 +1112,5 @@ test "blank space between points may be written as any reference" with scenarios
 test "Latin-1 may have no-break spaces between points, or a little text" with scenarios {
   indent = each("\u{a0}", "é").repeat(3)
   text = gorge_with((_, line) => indent + line.trim()).replace("UTF-8", "ISO-8859-1")
-  with_tool(() => {
-    expect run_on_file(text.char_list().map(c => u8(Int(c)))) == gorge_answer()
-  })
+  with_tool(() => { expect run_on_file(as_latin1(text)) == gorge_answer() })
 }
