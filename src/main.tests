@@ -2,37 +2,42 @@
 import random
 import server/scenarios { CommandResult, run_command, write_file }
 import ./encoding { as_latin1 }
-import ./model { Fix, Request, decimal }
-
-// A track that runs due north, with a point every 0.009 degrees, which is 1,000.76 m.
-fn track_north(elevations: [Int]) -> Text {
-  var points = ""
-  for at, meters in elevations {
-    latitude = (46.5 + F64(at) * 0.009).to_fixed(3)
-    points.add("<trkpt lat='{latitude}' lon='8'><ele>{meters}</ele></trkpt>\n")
-  }
-
-  "<gpx><trk><trkseg>\n{points}</trkseg></trk></gpx>"
+import ./tests/model { Fix, Request, decimal }
+import ./tests/tracks { gorge_file, gorge_with, humps, plain, track_file, track_north }
+import ./tests/wording {
+  gorge_answer, low_hills_warning, missing_warning, no_fix, out_of_daylight, refusal,
+  segments_warning, stuck_warning,
 }
 
-fn with_tool(scene: fn()) {
+// Those of README.md's first example.
+pub const usual_options =
+  "--start 13:00 --sunset 16:45 --margin 30 --pace 12 --climb 10 --descent 2"
+
+// The machine starts with one file, canyon.gpx.
+pub fn with_tool(scene: fn()) {
   canyon = track_north([1500, 1300, 1100, 900, 700])
   scenarios.run(main, autostart: false, files: [("canyon.gpx", canyon)], scene)
 }
 
 // Adds each of the usual options that isn't in `arguments`.
-fn run(arguments: Str, sunset: Str = "16:30") -> CommandResult {
-  usual = "--start 13:00 --sunset {sunset} --margin 30 --pace 12 --climb 10 --descent 2"
+pub fn run(arguments: Str) -> CommandResult {
   var command = ""
-  for pair in usual.words().list().chunks(2) {
+  for pair in usual_options.words().list().chunks(2) {
     if not arguments.words().has(pair[0]) { command.add("{pair.join(" ")} ") }
   }
 
   run_command(command + arguments)
 }
 
-fn refusal(message: Str) -> CommandResult {
-  CommandResult { exit_code: 2, stderr: "turnaround: {message}\n" }
+// Refusals name the file as t.gpx.
+pub fn run_on_file(file: [u8], arguments: Str = "") -> CommandResult {
+  write_file("t.gpx", file)
+  run("t.gpx {arguments}")
+}
+
+// Each point is given as "latitude longitude elevation".
+pub fn run_on(points: [Text], arguments: Str = "") -> CommandResult {
+  run_on_file(track_file(points), arguments)
 }
 
 test "it prints the point, its distance and the times" with scenarios {
@@ -45,7 +50,7 @@ test "it prints the point, its distance and the times" with scenarios {
       Back at         16:00 without a rest, 30 min before sunset
 
       """
-    expect run("canyon.gpx") == CommandResult { stdout }
+    expect run("canyon.gpx --sunset 16:30") == CommandResult { stdout }
     expect run("canyon.gpx --sunset 20:00").stdout.contains("(track point 5 of 5, the trail's end)")
   })
 }
@@ -59,7 +64,7 @@ test "it says so when no point is safe" with scenarios {
     }
 
     too_late = "a start at 17:00 leaves no time to walk, with sunset at 16:30"
-    expect run("canyon.gpx --start 17:00") == CommandResult {
+    expect run("canyon.gpx --start 17:00 --sunset 16:30") == CommandResult {
       exit_code: 1,
       stdout: "No safe turnaround: {too_late} and a margin of 30 min.\n",
     }
@@ -86,11 +91,7 @@ test "it warns of missing elevations and of gaps, and still answers" with scenar
     expect actual.exit_code == 0
     expect actual.stdout.starts_with("Turn around at  46.51800, 8.00000 (track point 3 of 3,")
     expect actual.stdout.contains("2.001 km along the trail")
-    expect actual.stderr == """
-      turnaround: warning: no elevation at 1 of 3 points, so hills may be missed
-      turnaround: warning: the track has 2 segments, which were joined by straight lines
-
-      """
+    expect actual.stderr == missing_warning(1, 3) + segments_warning(2)
   })
 }
 
@@ -118,18 +119,6 @@ test "a bad file is refused" with scenarios {
   })
 }
 
-// Runs the tool with the pace and times of README.md's example, on points that are each given as
-// "latitude longitude elevation".
-fn run_on(points: [Str], arguments: Str = "") -> CommandResult {
-  var text = ""
-  for point in points {
-    [latitude, longitude, meters] = point.words().list() else panic("a point has three parts")
-    text.add("<trkpt lat='{latitude}' lon='{longitude}'><ele>{meters}</ele></trkpt>\n")
-  }
-
-  run_on_file("<gpx><trk><trkseg>\n{text}</trkseg></trk></gpx>", arguments)
-}
-
 test "a coordinate that rounds to zero has no minus sign" with scenarios {
   with_tool(() => {
     actual = run_on(["-0.02 0 5", "-0.000001 -0.000004 5"])
@@ -143,15 +132,14 @@ test "a placeholder for an elevation is a missing one" with scenarios {
     actual = run_on(["46 8 200", "46.01 8 {placeholder}", "46.02 8 300"])
     expect actual.exit_code == 0
     expect actual.stdout.contains("after 100 m up and 0 m down")
-    expect actual.stderr
-      == "turnaround: warning: no elevation at 1 of 3 points, so hills may be missed\n"
+    expect actual.stderr == missing_warning(1, 3)
   })
 }
 
 const all_zero = "its elevations are all 0, so the hills can't be timed "
   + "(if it really is level, give --climb 0 --descent 0)"
 
-const beach = ["-0.02 8 0", "-0.01 8 -32768", "-0.000001 8 0"]
+const beach: List<Text> = ["-0.02 8 0", "-0.01 8 -32768", "-0.000001 8 0"]
 
 test "a track whose elevations are all 0 is refused if hills take time" with scenarios {
   rates = each("", "--climb 0", "--descent 0", "--climb 0.001 --descent 0")
@@ -168,23 +156,11 @@ test "it's accepted if they don't, and a 0 among other heights is real" with sce
       Back at         13:54 without a rest, 171 min before sunset
 
       """
-    stderr = "turnaround: warning: no elevation at 1 of 3 points, so hills may be missed\n"
+    stderr = missing_warning(1, 3)
     expect run_on(beach, "--climb 0 --descent 0") == CommandResult { stdout, stderr }
     expect run_on(["46 8 50", "46.01 8 0", "46.02 8 50"]).stdout.contains("50 m up and 50 m down")
     expect run_on(["46 8 0", "46.01 8 0.001"]).exit_code == 0
   })
-}
-
-// The answer when the daylight runs out between two points, so that there's no time to rest.
-fn out_of_daylight(place: Str, distance: Str, time: Str, up: Int, down: Int) -> Text {
-  """
-    Turn around at  {place}
-    Distance        {distance} km along the trail
-    Reach it at     {time}, after {up} m up and {down} m down
-    Turn back by    {time} at the latest
-    Back at         16:15 without a rest, 30 min before sunset
-
-    """
 }
 
 test "the turnaround can be partway along the first leg" with scenarios {
@@ -209,7 +185,7 @@ test "a leg crosses the date line the short way, and may have no elevation" with
     expect run_on(["0 179.97 200", "0 179.99 NaN", "0 -179.9 -9999", "0 -179.89 500"])
       == CommandResult {
         stdout: out_of_daylight(place, "7.410", "14:43", 143, 0),
-        stderr: "turnaround: warning: no elevation at 2 of 4 points, so hills may be missed\n",
+        stderr: missing_warning(2, 4),
       }
   })
 }
@@ -230,23 +206,12 @@ test "a track under a meter long is refused" with scenarios {
   })
 }
 
-// Runs the tool on twenty humps of 9 m, over 8.9 km.
-fn run_on_humps(arguments: Str) -> CommandResult {
-  points = List.filled_by(41, at => "{decimal(46_000 + 2 * at, 3)} 8 {1000 + at % 2 * 9}")
-  run_on(points.map(point => point[..]), arguments)
-}
-
 test "humps that count are timed as far as the turnaround" with scenarios {
   with_tool(() => {
     place = "46.06077, 8.00000, elevation 1003 m (between track points 31 and 32 of 41)"
-    expect run_on_humps("--min-hill 3")
+    expect run_on(humps, "--min-hill 3")
       == CommandResult { stdout: out_of_daylight(place, "6.757", "14:37", 138, 135) }
   })
-}
-
-fn low_hills_warning(minutes: Int) -> Text {
-  "turnaround: warning: ups and downs under 10 m would add {minutes} min if they're real: "
-    + "lower --min-hill for a clean route, or raise it for a noisy recording\n"
 }
 
 test "humps that were leveled get a warning, unless the hiker chose the smallest hill"
@@ -254,14 +219,14 @@ test "humps that were leveled get a warning, unless the hiker chose the smallest
   with_tool(() => {
     place = "46.07307, 8.00000, elevation 1005 m (between track points 37 and 38 of 41)"
     stdout = out_of_daylight(place, "8.125", "14:37", 0, 0)
-    expect run_on_humps("") == CommandResult { stdout, stderr: low_hills_warning(40) }
-    expect run_on_humps("--min-hill 10") == CommandResult { stdout }
+    expect run_on(humps) == CommandResult { stdout, stderr: low_hills_warning(40) }
+    expect run_on(humps, "--min-hill 10") == CommandResult { stdout }
   })
 }
 
 test "the warning starts at hills of 3 m that add exactly 10 minutes" with scenarios {
   with_tool(() => {
-    hump = ["46 8 100", "46.001 8 105", "46.002 8 100"]
+    hump: List<Text> = ["46 8 100", "46.001 8 105", "46.002 8 100"]
     expect run_on(hump, "--climb 60 --descent 39.999").stderr == ""
     expect run_on(hump, "--climb 60 --descent 40").stderr == low_hills_warning(10)
     expect run_on(hump, "--climb 60 --descent 40.001").stderr == low_hills_warning(11)
@@ -272,12 +237,12 @@ test "the warning starts at hills of 3 m that add exactly 10 minutes" with scena
 
 test "only the humps before the turnaround count, and the warning comes last" with scenarios {
   with_tool(() => {
-    level_at_first = ["46 8 100", "46.1 8 100", "46.101 8 109", "46.102 8 100"]
+    level_at_first: List<Text> = ["46 8 100", "46.1 8 100", "46.101 8 109", "46.102 8 100"]
     expect run_on(level_at_first, "--climb 1000").stderr == ""
-    expect run_on_humps("--start 16:15").stderr == ""
+    expect run_on(humps, "--start 16:15").stderr == ""
 
     // Half of this leg's 8 m lies before the turnaround, at 8.125 km.
-    missing = "turnaround: warning: no elevation at 1 of 3 points, so hills may be missed\n"
+    missing = missing_warning(1, 3)
     expect run_on(["0 8 100", "0.14614 8 108", "0.2 8 NaN"], "--climb 497").stderr
       == missing + low_hills_warning(20)
   })
@@ -285,14 +250,13 @@ test "only the humps before the turnaround count, and the warning comes last" wi
 
 test "the slowest climber that the options allow gets the warning too" with scenarios {
   with_tool(() => {
-    actual = run_on_humps("--climb 9223372036854775 --descent 9223372036854775")
+    actual = run_on(humps, "--climb 9223372036854775 --descent 9223372036854775")
     expect actual.exit_code == 0
     expect actual.stderr == low_hills_warning(60_655_477_506_445_023)
   })
 }
 
-const valley = ["46 8 1500", "46.02 8 1200", "46.04 8 900", "46.06 8 950"]
-const plain = ["46 8 500", "46.15 8 500"]
+const valley: List<Text> = ["46 8 1500", "46.02 8 1200", "46.04 8 900", "46.06 8 950"]
 
 test "a stay at the turnaround brings it nearer" with scenarios {
   with_tool(() => {
@@ -359,7 +323,7 @@ test "the warning of low hills compares walking time alone" with scenarios {
 
       """
     points = List.filled_by(61, at => "{decimal(46_000 + at, 3)} 8 {500 + at % 2 * 9}")
-    expect run_on(points.map(point => point[..]), "--rest 10 --rest-every 30")
+    expect run_on(points, "--rest 10 --rest-every 30")
       == CommandResult { stdout, stderr: low_hills_warning(59) }
   })
 }
@@ -458,8 +422,12 @@ test "the timetable's spacing is at least 0.1 km, with up to three places" with 
   })
 }
 
-const ridge = ["46.5 8 1480", "46.5179864 8 1560", "46.5809388 8 900"]
-const two_passes = ["46.5 8 500", "46.5629524 8 800", "46.6079184 8 650", "46.7248301 8 1250"]
+const ridge: List<Text> = ["46.5 8 1480", "46.5179864 8 1560", "46.5809388 8 900"]
+
+const two_passes: List<Text> = [
+  "46.5 8 500", "46.5629524 8 800", "46.6079184 8 650", "46.7248301 8 1250",
+]
+
 const all_day_in_miles = "--start 09:00 --sunset 17:00 --miles"
 
 test "--miles gives the answer in miles and feet" with scenarios {
@@ -560,8 +528,8 @@ test "two rows can show the same miles, and a missing elevation is still left ou
       1.24 mi  reach 09:30  turn back by 16:04  homeward 09:30
 
       """
-    stderr = "turnaround: warning: no elevation at 1 of 3 points, so hills may be missed\n"
-    points: List<Str> = ["46.5 8 100", "46.5179909 8 160", "46.518008 8 NaN"]
+    stderr = missing_warning(1, 3)
+    points: List<Text> = ["46.5 8 100", "46.5179909 8 160", "46.518008 8 NaN"]
     expect run_on(points, "{all_day_in_miles} --timetable 1") == CommandResult { stdout, stderr }
   })
 }
@@ -580,7 +548,7 @@ test "the warning of low hills stays in meters" with scenarios {
       "{decimal(465_000_000 + (at * 1_798_911 + 45) / 100, 7)} 8 {301 + at % 2 * 8}"
     })
 
-    expect run_on(points.map(point => point[..]), all_day_in_miles)
+    expect run_on(points, all_day_in_miles)
       == CommandResult { stdout, stderr: low_hills_warning(15) }
   })
 }
@@ -706,8 +674,7 @@ fn way_north(elevations: [Int], along: F64) -> List<Waymark> {
 fn meters_north(point: Int) -> F64 { (F64(point) * 1_000_755.722_1).ceil() / 1000.0 }
 
 fn clock_text(minutes: F64) -> Text {
-  whole = minutes.to_int() else panic("the model's times are small")
-  "{(whole / 60).zero_pad(2)}:{(whole % 60).zero_pad(2)}"
+  model.clock(minutes.to_int() else panic("the model's times are small"))
 }
 
 // Heights are in steps of 20 m, so each change is a real hill.
@@ -919,34 +886,6 @@ test "--miles changes nothing but the distances and heights" (seed: u64) with sc
   })
 }
 
-const gorge_file: [u8] = embed "../example/gorge.gpx"
-
-// README.md's example, with each track point's line rewritten. The points are numbered from 1.
-fn gorge_with(rewrite: fn(Int, Str) -> Text) -> Text {
-  var text = "", number = 0
-  for line in gorge_file.utf8_lossy().lines() {
-    if line.contains("<trkpt") {
-      number += 1
-      text.add("{rewrite(number, line)}\n")
-    } else {
-      text.add("{line}\n")
-    }
-  }
-
-  text
-}
-
-// Runs README.md's first command on this file.
-fn run_on_file(file: [u8], arguments: Str = "") -> CommandResult {
-  write_file("t.gpx", file)
-  run("t.gpx {arguments}", sunset: "16:45")
-}
-
-fn gorge_answer() -> CommandResult {
-  place = "46.54396, 8.00517, elevation 1142 m (between track points 22 and 23 of 31)"
-  CommandResult { stdout: out_of_daylight(place, "5.450", "14:24", 99, 435) }
-}
-
 fn run_with_notes(first: Str, second: Str) -> CommandResult {
   run_on_file(gorge_with((number, line) => match number {
     1 => "{first}\n{line}"
@@ -969,11 +908,6 @@ test "a comment or an instruction that runs on into the next one is refused" wit
 
 fn with_elevation(line: Str, meters: Str) -> Text {
   "{line.cut_text("<ele>").0}<ele>{meters}</ele></trkpt>"
-}
-
-fn stuck_warning(first: Int, last: Int) -> Text {
-  "turnaround: warning: the elevation never changes from track point {first} to {last}, "
-    + "so hills may be missed\n"
 }
 
 test "a stuck altimeter gets a warning, and the same answer" with scenarios {
@@ -1006,17 +940,17 @@ test "nine points aren't a run, and a missing elevation neither counts in one no
       points.push("{decimal(460_000_000 + points.size * 13_523, 7)} 8 {meters}")
     }
 
-    missing = "turnaround: warning: no elevation at 1 of 21 points, so hills may be missed\n"
-    expect run_on(points.map(point => point[..])).stderr == missing + stuck_warning(10, 20)
+    missing = missing_warning(1, 21)
+    expect run_on(points).stderr == missing + stuck_warning(10, 20)
     points[19] = points[19].replace("340.0", "340.001")
-    expect run_on(points.map(point => point[..])).stderr == missing
+    expect run_on(points).stderr == missing
   })
 }
 
 test "a run's ends must be 1 km apart, along the trail" with scenarios {
   with_tool(() => {
     // The trail goes out and back, and 500 m are 0.0044966018 degrees.
-    var points = List.filled(10, "0 8 5"[..])
+    var points: List<Text> = List.filled(10, "0 8 5")
     points[5] = "0.0044966018 8 5"
     expect run_on(points).stderr == stuck_warning(1, 10)
     points[5] = "0.004496595 8 5"
@@ -1055,7 +989,7 @@ test "all that's printed for a track whose altimeter sticks matches the model" (
 }
 
 test "an option that's given twice is refused, even with the same value" with scenarios {
-  usual = "t.gpx --start 13:00 --sunset 16:45 --margin 30 --pace 12 --climb 10 --descent 2"
+  usual = "t.gpx {usual_options}"
   with_tool(() => {
     write_file("t.gpx", gorge_file)
     expect run_command("{usual} --sunset 20:00") == refusal("--sunset was given twice (see --help)")
@@ -1069,8 +1003,6 @@ test "an option that's given twice is refused, even with the same value" with sc
     }
   })
 }
-
-const no_fix = "this track point is at latitude 0, longitude 0, which a receiver with no fix writes"
 
 test "a track point with no fix is refused" with scenarios {
   with_tool(() => {

@@ -1,4 +1,4 @@
-import ./model
+import ./tests/model
 
 // In ten-millionths of a degree, so that most need rounding, and many round to zero.
 type FineDegrees = Int where -900_000_000 <= it <= 900_000_000
