@@ -2,7 +2,8 @@
 import random
 import server/scenarios { CommandResult, run_command, write_file }
 import ./encoding { as_latin1 }
-import ./tests/model { Fix, Request, decimal }
+import ./tests/drawn { as_gpx, as_options, request_for, wandering_track }
+import ./tests/model { decimal }
 import ./tests/tracks { gorge_file, gorge_with, humps, plain, track_file, track_north }
 import ./tests/wording {
   gorge_answer, low_hills_warning, missing_warning, no_fix, out_of_daylight, refusal,
@@ -625,245 +626,6 @@ test "--help says that --miles changes only what's printed" with scenarios {
   })
 }
 
-// In meters.
-data Waymark { along: F64, height: F64 }
-
-// The model walks the hiker out and then back over the same ground, a leg at a time.
-fn minutes_to_walk(way: [Waymark], pace: F64, climb: F64, descent: F64) -> F64 {
-  var minutes = 0.0
-  for at in 1..way.size {
-    hundreds = (way[at].height - way[at - 1].height) / 100.0
-    minutes += (way[at].along - way[at - 1].along).abs() / 1000.0 * pace
-      + if hundreds > 0.0 { hundreds * climb } else { -hundreds * descent }
-  }
-
-  // A whole meter often takes a whole number of minutes, which floats would only just miss.
-  minutes.round_to(10)
-}
-
-// Takes the minutes of a rest and of the walking before each, if there are rests.
-fn with_rests(walking: F64, rests: (Int, Int)?) -> F64 {
-  some((length, interval)) = rests else return walking
-  var minutes = walking, due = F64(interval)
-  while due < walking {
-    minutes += F64(length)
-    due += F64(interval)
-  }
-
-  minutes
-}
-
-// The way along `track_north` to this distance.
-fn way_north(elevations: [Int], along: F64) -> List<Waymark> {
-  var way: List<Waymark> = [Waymark { along: 0.0, height: F64(elevations[0]) }]
-  for at in 1..elevations.size {
-    (from, to) = (way[at - 1], Waymark { along: meters_north(at), height: F64(elevations[at]) })
-    if to.along >= along {
-      share = (along - from.along) / (to.along - from.along)
-      way.push(Waymark { along, height: from.height + share * (to.height - from.height) })
-      break
-    }
-
-    way.push(to)
-  }
-
-  way
-}
-
-// How far a point of `track_north` is from the first, rounded up to a millimeter.
-fn meters_north(point: Int) -> F64 { (F64(point) * 1_000_755.722_1).ceil() / 1000.0 }
-
-fn clock_text(minutes: F64) -> Text {
-  model.clock(minutes.to_int() else panic("the model's times are small"))
-}
-
-// Heights are in steps of 20 m, so each change is a real hill.
-type Step = Int where 0 <= it <= 30
-type Steps = List<Step> where 2 <= it.size <= 20
-type Few = Int where 0 <= it <= 20
-
-test "the answer matches a hiker who walks it" (
-  steps: Steps,
-  half_hours: Few,
-  margin: Few,
-  pace: Few,
-  climb: Few,
-  descent: Few,
-  rest: Few,
-  interval: Few,
-  stay: Few,
-) with scenarios {
-  rests: (Int, Int)? = if rest == 0 { none } else { (rest, 15 + 3 * interval) }
-  elevations = steps.map(step => step * 20)
-  start = 8.0 * 60.0
-  sunset = start + F64(half_hours * 30)
-  deadline = sunset - F64(margin)
-  var expected: List<Text> = ["No safe turnaround"], exit_code: u8 = 1
-  points = List.filled_by(elevations.size, meters_north)
-  whole_meters = List.filled_by(elevations.size * 1001, meter => F64(meter))
-  for along in reverse (points + whole_meters).sorted_by(along => along) {
-    if along == 0.0 or along > points[points.size - 1] { continue }
-    way = way_north(elevations, along)
-    out = with_rests(minutes_to_walk(way, F64(pace) + 0.5, F64(climb), F64(descent)), rests)
-    back = way.reversed()
-    home = with_rests(minutes_to_walk(back, F64(pace) + 0.5, F64(climb), F64(descent)), rests)
-    back_at = (start + out + F64(stay) + home).round_to(9)
-    if back_at > deadline { continue }
-    exit_code = 0
-    expected = [
-      if points.has(along) { "(track point {way.size} of" } else { " and {way.size} of" },
-      "Distance        {(along.floor() / 1000.0).to_fixed(3)} km",
-      "Reach it at     {clock_text((start + out).floor())}",
-      "Turn back by    {clock_text((deadline - home).floor())}",
-      "Back at         {clock_text(back_at.ceil())}",
-    ]
-
-    break
-  }
-
-  if elevations.all(meters => meters == 0) and climb + descent > 0 {
-    exit_code = 2
-    expected = []
-  }
-
-  with_tool(() => {
-    write_file("a.gpx", track_north(elevations))
-    var times = "--start 8:00 --sunset {clock_text(sunset)} --margin {margin} --stay {stay}"
-    if rests is some((length, walking)) { times += " --rest {length} --rest-every {walking}" }
-    actual = run_command("a.gpx {times} --pace {pace}.5 --climb {climb} --descent {descent}")
-    expect actual.exit_code == exit_code
-    for part in expected { expect actual.stdout.contains(part) }
-  })
-}
-
-// The Alps, below sea level, across the equator and the meridian, the date line and the far north.
-const trailheads = [
-  (4_650_000, 800_000, 15_000),
-  (3_150_000, 3_550_000, -4000),
-  (-300, -200, 20),
-  (-1_680_000, 17_999_800, 3000),
-  (7_820_000, -1_560_000, 5000),
-]
-
-// A track that wanders in uneven steps and sometimes stands still, over jitter and real hills, with
-// some elevations missing. Half of its rises are in whole meters, so that heights often tie.
-fn wandering_track(edit rng: random.Rng, most_points: Int = 16) -> List<Fix> {
-  trailhead = trailheads[rng.below(trailheads.size)]
-  var north = trailhead.0, east = trailhead.1, height = trailhead.2, fixes = List<Fix>()
-  grain = [1, 10][rng.below(2)]
-  for _ in 0..1 + rng.below(most_points) {
-    elevation: Int? = if rng.below(5) == 0 { none } else { height }
-    fixes.push(Fix { north, east, elevation, starts_segment: rng.below(12) == 0 })
-    stride = [0, 5, 300, 900][rng.below(4)]
-    north += rng.below(2 * stride + 1) - stride
-    east =
-      (east + rng.below(2 * stride + 1) - stride + 18_000_000).floor_mod(36_000_000) - 18_000_000
-    reach = [30, 100, 100, 350][rng.below(4)] / grain
-    height += (rng.below(2 * reach + 1) - reach) * grain
-  }
-
-  // Some files have 0 in place of all their heights, or all but a few.
-  if rng.below(10) == 0 {
-    for edit fix in fixes {
-      if fix.elevation is not none and rng.below(12) > 0 { fix.elevation = 0 }
-    }
-  }
-
-  fixes
-}
-
-// The waypoint, the route and the extensions would all change the answer if they were read.
-fn as_gpx(fixes: [Fix]) -> Text {
-  decoy = "lat='1' lon='1'><ele>8000</ele>"
-  var text = "<gpx><wpt {decoy}</wpt><rte><rtept {decoy}</rtept></rte><trk><trkseg>\n"
-  for fix in fixes {
-    if fix.starts_segment { text.add("</trkseg><trkseg>\n") }
-    text.add("<trkpt lat='{decimal(fix.north, 5)}' lon='{decimal(fix.east, 5)}'>")
-    if fix.elevation is some(tenths) { text.add("<ele>{decimal(tenths, 1)}</ele>") }
-    text.add("<extensions><ele>8000</ele><trkpt {decoy}</trkpt></extensions></trkpt>\n")
-  }
-
-  text + "</trkseg></trk></gpx>"
-}
-
-// The daylight usually runs out partway, and often within a minute of some point's round trip.
-fn request_for(fixes: [Fix], edit rng: random.Rng) -> Request {
-  // A short track's low hills only add up to minutes for a very slow climber.
-  slowness = [1, 1, 10][rng.below(3)]
-  var request = Request {
-    start: rng.below(16 * 60),
-    sunset: 0,
-    margin: rng.below(60),
-    pace: 1 + rng.below(25_000),
-    climb: if rng.below(6) == 0 { 0 } else { rng.below(20_000 * slowness) },
-    descent: if rng.below(6) == 0 { 0 } else { rng.below(10_000) },
-    min_hill: if rng.below(2) == 0 { none } else { [1, 4, 10, 25][rng.below(4)] },
-    rests: if rng.below(2) == 0 {
-      none
-    } else {
-      model.Rests { minutes: 1 + rng.below(15), after_each: 1 + rng.below([3, 30][rng.below(2)]) }
-    },
-    stay: if rng.below(2) == 0 { none } else { [0, 1, rng.below(60)][rng.below(3)] },
-    timetable: if rng.below(2) == 0 {
-      none
-    } else {
-      [100, 250, 100 + rng.below(900)][rng.below(3)]
-    },
-    miles: false,
-  }
-
-  // At a round pace, rests often fall due exactly at a row or at the turnaround.
-  if rng.below(4) == 0 { request.pace = [10_000, 12_000, 20_000][rng.below(3)] }
-
-  if model.flaw(fixes, request) is not none { return request }
-  way = model.survey(fixes, request.min_hill)[..1 + rng.below(fixes.size)]
-  spare = [-1, 0, 1, rng.below(60)][rng.below(4)]
-  sunset = request.start + model.minutes_there_and_back(way, request) + request.margin + spare
-  request.sunset = sunset.clamp(0, 24 * 60 - 1)
-  request
-}
-
-fn as_options(request: Request) -> Text {
-  times = "--start {model.clock(request.start)} --sunset {model.clock(request.sunset)}"
-  slopes = "--climb {decimal(request.climb, 3)} --descent {decimal(request.descent, 3)}"
-  hill = if request.min_hill is some(meters) { " --min-hill {meters}" } else { "" }
-  var options = "{times} --margin {request.margin} --pace {decimal(request.pace, 3)} {slopes}{hill}"
-  if request.rests is some(rests) {
-    options += " --rest {rests.minutes} --rest-every {rests.after_each}"
-  }
-
-  if request.stay is some(minutes) { options += " --stay {minutes}" }
-  if request.timetable is some(meters) { options += " --timetable {decimal(meters, 3)}" }
-  if request.miles { options += " --miles" }
-  options
-}
-
-fn expected_result(fixes: [Fix], request: Request) -> CommandResult {
-  if fixes.find_where(fix => fix.north == 0 and fix.east == 0) is some(at) {
-    line = 2 + at + fixes[..at + 1].count(fix => fix.starts_segment)
-    return refusal("a.gpx:{line}:1: {no_fix}")
-  }
-
-  if model.flaw(fixes, request) is some(reason) { return refusal("a.gpx: {reason}") }
-  (exit_code, stdout) = model.answer(fixes, request)
-  CommandResult { exit_code, stdout, stderr: model.warnings(fixes, request) }
-}
-
-test "all that's printed for a wandering, noisy track matches the model" (seed: u64)
-    with scenarios {
-  var rng = random.new(seed)
-  with_tool(
-    () => for _ in 0..5 {
-      fixes = wandering_track(edit rng)
-      request = request_for(fixes, edit rng)
-      write_file("a.gpx", as_gpx(fixes))
-      for asked in [request, Request { ..request, miles: true }] {
-        expect run_command("a.gpx {as_options(asked)}") == expected_result(fixes, asked)
-      }
-    }
-  )
-}
-
 // Leaves out each distance and height with its unit, and the spaces that line them up.
 fn without_lengths(text: Str) -> List<Text> {
   var kept = List<Text>()
@@ -955,36 +717,6 @@ test "a run's ends must be 1 km apart, along the trail" with scenarios {
     expect run_on(points).stderr == stuck_warning(1, 10)
     points[5] = "0.004496595 8 5"
     expect run_on(points).stderr == ""
-  })
-}
-
-// The altimeter sticks for a few points or for many, and may later stick at the same height again.
-fn sticking_track(edit rng: random.Rng) -> List<Fix> {
-  var fixes = wandering_track(edit rng, most_points: 50), stuck_at = 0, left = 0
-  for edit fix in fixes {
-    height = fix.elevation else continue
-    if left == 0 {
-      stuck_at = [height, height, stuck_at + 1, stuck_at - 1, 0, -10][rng.below(6)]
-      left = [1, 1, 5, 9, 10, 11, 20][rng.below(7)]
-    }
-
-    fix.elevation = stuck_at
-    left -= 1
-  }
-
-  fixes
-}
-
-test "all that's printed for a track whose altimeter sticks matches the model" (seed: u64)
-    with scenarios {
-  var rng = random.new(seed)
-  fixes = sticking_track(edit rng)
-  request = Request { ..request_for(fixes, edit rng), miles: rng.below(2) == 0 }
-  with_tool(() => {
-    write_file("a.gpx", as_gpx(fixes))
-    for asked in [request, Request { ..request, sunset: request.start }] {
-      expect run_command("a.gpx {as_options(asked)}") == expected_result(fixes, asked)
-    }
   })
 }
 
