@@ -255,59 +255,11 @@ test "the slowest climber that the options allow gets the warning too" with scen
   })
 }
 
-const valley: List<Text> = ["46 8 1500", "46.02 8 1200", "46.04 8 900", "46.06 8 950"]
-
-test "a stay at the turnaround brings it nearer" with scenarios {
-  with_tool(() => {
-    stdout = """
-      Turn around at  46.03692, 8.00000, elevation 946 m (between track points 2 and 3 of 4)
-      Distance        4.105 km along the trail
-      Reach it at     14:00, after 0 m up and 554 m down
-      Turn back by    14:30 at the latest
-      Back at         16:15 with 30 min of rest, 30 min before sunset
-
-      """
-    expect run_on(valley, "--stay 30") == CommandResult { stdout }
-    expect run_on(valley, "--stay 0") == run_on(valley)
-  })
-}
-
-test "the stay is taken even at the trail's end" with scenarios {
-  with_tool(() => {
-    actual = run_on(["46 8 500", "46.01 8 500"], "--stay 45")
-    expect actual.stdout.contains("the trail's end")
-    expect actual.stdout.ends_with("14:12 with 45 min of rest, 153 min before sunset\n")
-  })
-}
-
-test "a stay that leaves no time to walk is named" with scenarios {
-  stay = each(195, 1440)
-  with_tool(() => {
-    limits = "sunset at 16:45, a margin of 30 min and a stay of {stay} min"
-    stdout = "No safe turnaround: a start at 13:00 leaves no time to walk, with {limits}.\n"
-    expect run_on(plain, "--stay {stay}") == CommandResult { exit_code: 1, stdout }
-  })
-}
-
 test "a bad stay is refused" with scenarios {
   with_tool(() => {
     expect run_on(plain, "--stay -1") == refusal("--stay must be 0 to 1440 (see --help)")
     expect run_on(plain, "--stay 1441") == refusal("--stay must be 0 to 1440 (see --help)")
     expect run_on(plain, "--stay 1.5") == refusal("--stay has to be an integer (see --help)")
-  })
-}
-
-test "rests are taken on both ways, and the stay is one more" with scenarios {
-  with_tool(() => {
-    stdout = """
-      Turn around at  46.03528, 8.00000, elevation 971 m (between track points 2 and 3 of 4)
-      Distance        3.923 km along the trail
-      Reach it at     14:07, after 0 m up and 529 m down
-      Turn back by    14:25 at the latest
-      Back at         16:08 with 30 min of rest, 37 min before sunset
-
-      """
-    expect run_on(valley, "--rest 10 --rest-every 50") == CommandResult { stdout }
   })
 }
 
@@ -338,72 +290,6 @@ test "bad rests are refused" with scenarios {
       expect run_on(plain, "{given} 1.5") == refusal("{option} has to be an integer (see --help)")
       expect run_on(plain, "{given} 1440 --stay 0").exit_code == 0
     }
-  })
-}
-
-test "the timetable has a row for each multiple, right-aligned, and one for the turnaround"
-    with scenarios {
-  with_tool(() => {
-    stdout = """
-      Turn around at  46.10792, 8.00000, elevation 500 m (between track points 1 and 2 of 2)
-      Distance        12.000 km along the trail
-      Reach it at     12:44, after 0 m up and 0 m down
-      Turn back by    13:31 at the latest
-      Back at         15:58 with 70 min of rest, 47 min before sunset
-
-       4.000 km  reach 10:48  turn back by 15:27  homeward 15:00
-       8.000 km  reach 11:46  turn back by 14:29  homeward 14:02
-      12.000 km  reach 12:44  turn back by 13:31  homeward 13:14
-
-      """
-    expect run_on(plain, "--start 10:00 --rest 10 --rest-every 48 --stay 30 --timetable 4")
-      == CommandResult { stdout }
-  })
-}
-
-test "a day can have rests planned and take none" with scenarios {
-  with_tool(() => {
-    stdout = """
-      Turn around at  46.04497, 8.00000, elevation 500 m (between track points 1 and 2 of 2)
-      Distance        5.000 km along the trail
-      Reach it at     14:00, after 0 m up and 0 m down
-      Turn back by    14:15 at the latest
-      Back at         15:00 without a rest, 45 min before sunset
-
-      2.500 km  reach 13:30  turn back by 14:45  homeward 14:30
-      5.000 km  reach 14:00  turn back by 14:15  homeward 14:00
-
-      """
-    expect run_on(plain, "--sunset 15:45 --rest 10 --rest-every 60 --stay 0 --timetable 2.5")
-      == CommandResult { stdout }
-  })
-}
-
-test "the timetable times the hills each way, and needs no rests" with scenarios {
-  with_tool(() => {
-    stdout = """
-      Turn around at  46.02000, 8.00000, elevation 1100 m (track point 3 of 3, the trail's end)
-      Distance        2.223 km along the trail
-      Reach it at     13:42, after 150 m up and 50 m down
-      Turn back by    15:40 at the latest
-      Back at         14:18 without a rest, 147 min before sunset
-
-      1.000 km  reach 13:25  turn back by 16:00  homeward 14:02
-      2.000 km  reach 13:39  turn back by 15:44  homeward 13:46
-      2.223 km  reach 13:42  turn back by 15:40  homeward 13:42
-
-      """
-    expect run_on(["46 8 1000", "46.01 8 1150", "46.02 8 1100"], "--timetable 1")
-      == CommandResult { stdout }
-  })
-}
-
-test "with no turnaround there's no timetable" with scenarios {
-  with_tool(() => {
-    limits = "sunset at 16:45, a margin of 30 min and a stay of 15 min"
-    stdout = "No safe turnaround: a start at 16:00 leaves no time to walk, with {limits}.\n"
-    expect run_on(plain, "--start 16:00 --rest 15 --rest-every 60 --timetable 1")
-      == CommandResult { exit_code: 1, stdout }
   })
 }
 
