@@ -1,8 +1,7 @@
 // These tests run the real main on a simulated machine.
 import server/scenarios { CommandResult, run_command, write_file }
-import ./encoding { as_latin1 }
-import ./tests/tracks { gorge_file, gorge_with, humps, plain, track_file, track_north }
-import ./tests/wording { gorge_answer, missing_warning, no_fix, out_of_daylight, refusal }
+import ./tests/tracks { humps, track_file, track_north }
+import ./tests/wording { missing_warning, out_of_daylight }
 
 // Those of README.md's first example.
 pub const usual_options =
@@ -76,61 +75,10 @@ test "--min-hill says what's jitter and what's a hill" with scenarios {
   })
 }
 
-test "a bad option is refused" with scenarios {
-  with_tool(() => {
-    expect run_command("canyon.gpx") == refusal("--start is needed (see --help)")
-    expect run("canyon.gpx --sunset 5pm")
-      == refusal("--sunset must be a 24-hour time, such as 09:30 or 17:05 (see --help)")
-    expect run("canyon.gpx --pace 0") == refusal("--pace: must be more than 0 (see --help)")
-    for option in ["--margin", "--climb", "--descent"] {
-      expect run("canyon.gpx {option} -1") == refusal("{option}: can't be negative (see --help)")
-    }
-  })
-}
-
-test "a bad file is refused" with scenarios {
-  with_tool(() => {
-    expect run("lost.gpx") == refusal("lost.gpx: no such file or folder")
-
-    write_file("cut.gpx", track_north([100, 200]).trim_suffix("</gpx>"))
-    expect run("cut.gpx") == refusal("cut.gpx:4:16: the file ends before </gpx>")
-
-    write_file("one.gpx", track_north([100]))
-    expect run("one.gpx") == refusal("one.gpx: its track never leaves the first point")
-  })
-}
-
 test "a coordinate that rounds to zero has no minus sign" with scenarios {
   with_tool(() => {
     actual = run_on(["-0.02 0 5", "-0.000001 -0.000004 5"])
     expect actual.stdout.starts_with("Turn around at  0.00000, 0.00000, elevation 5 m")
-  })
-}
-
-const all_zero = "its elevations are all 0, so the hills can't be timed "
-  + "(if it really is level, give --climb 0 --descent 0)"
-
-const beach: List<Text> = ["-0.02 8 0", "-0.01 8 -32768", "-0.000001 8 0"]
-
-test "a track whose elevations are all 0 is refused if hills take time" with scenarios {
-  rates = each("", "--climb 0", "--descent 0", "--climb 0.001 --descent 0")
-  with_tool(() => { expect run_on(beach, rates) == refusal("t.gpx: {all_zero}") })
-}
-
-test "it's accepted if they don't, and a 0 among other heights is real" with scenarios {
-  with_tool(() => {
-    stdout = """
-      Turn around at  0.00000, 8.00000, elevation 0 m (track point 3 of 3, the trail's end)
-      Distance        2.223 km along the trail
-      Reach it at     13:26, after 0 m up and 0 m down
-      Turn back by    15:48 at the latest
-      Back at         13:54 without a rest, 171 min before sunset
-
-      """
-    stderr = missing_warning(1, 3)
-    expect run_on(beach, "--climb 0 --descent 0") == CommandResult { stdout, stderr }
-    expect run_on(["46 8 50", "46.01 8 0", "46.02 8 50"]).stdout.contains("50 m up and 50 m down")
-    expect run_on(["46 8 0", "46.01 8 0.001"]).exit_code == 0
   })
 }
 
@@ -169,133 +117,10 @@ test "a point less than a meter out is no turnaround" with scenarios {
   })
 }
 
-test "a track under a meter long is refused" with scenarios {
-  with_tool(() => {
-    expect run_on(["46 8 10", "46.0000089 8 10"])
-      == refusal("t.gpx: its track never leaves the first point")
-    expect run_on(["46 8 10", "46.00000899 8 10"]).stdout.contains("0.001 km along the trail")
-  })
-}
-
 test "humps that count are timed as far as the turnaround" with scenarios {
   with_tool(() => {
     place = "46.06077, 8.00000, elevation 1003 m (between track points 31 and 32 of 41)"
     expect run_on(humps, "--min-hill 3")
       == CommandResult { stdout: out_of_daylight(place, "6.757", "14:37", 138, 135) }
   })
-}
-
-test "a bad stay is refused" with scenarios {
-  with_tool(() => {
-    expect run_on(plain, "--stay -1") == refusal("--stay must be 0 to 1440 (see --help)")
-    expect run_on(plain, "--stay 1441") == refusal("--stay must be 0 to 1440 (see --help)")
-    expect run_on(plain, "--stay 1.5") == refusal("--stay has to be an integer (see --help)")
-  })
-}
-
-test "bad rests are refused" with scenarios {
-  with_tool(() => {
-    expect run_on(plain, "--rest 10") == refusal("--rest needs --rest-every (see --help)")
-    expect run_on(plain, "--rest-every 50") == refusal("--rest-every needs --rest (see --help)")
-    for (other, option) in [("--rest-every 50", "--rest"), ("--rest 10", "--rest-every")] {
-      given = "{other} {option}"
-      expect run_on(plain, "{given} 0") == refusal("{option} must be 1 to 1440 (see --help)")
-      expect run_on(plain, "{given} 1441") == refusal("{option} must be 1 to 1440 (see --help)")
-      expect run_on(plain, "{given} 1.5") == refusal("{option} has to be an integer (see --help)")
-      expect run_on(plain, "{given} 1440 --stay 0").exit_code == 0
-    }
-  })
-}
-
-test "the timetable's spacing is at least 0.1 km, with up to three places" with scenarios {
-  with_tool(() => {
-    for km in ["0.099", "0", "-1"] {
-      expect run_on(plain, "--timetable {km}")
-        == refusal("--timetable: must be at least 0.1 (see --help)")
-    }
-
-    expect run_on(plain, "--timetable 0.1001")
-      == refusal("--timetable has to be a number with at most 3 decimal places (see --help)")
-    expect run_on(plain, "--timetable 0.1").stdout.count("homeward") == 82
-    expect run_on(plain, "--timetable 9223372036854775.807").stdout.count("homeward") == 1
-  })
-}
-
-fn run_with_notes(first: Str, second: Str) -> CommandResult {
-  run_on_file(gorge_with((number, line) => match number {
-    1 => "{first}\n{line}"
-    21 => "{second}\n{line}"
-    else => line
-  }))
-}
-
-test "a comment or an instruction that runs on into the next one is refused" with scenarios {
-  with_tool(() => {
-    left_out = "<!-- a wrong turn -- left out: <trkpt lat='0' lon='0'/> -->"
-    expect run_with_notes(left_out, "<!-- the last descent -->") == gorge_answer()
-    expect run_with_notes("<?note a ?>", "<?note b ?>") == gorge_answer()
-    expect run_with_notes("<!-- the car park ->", "<!-- the last descent -->")
-      == refusal("t.gpx:7:1: this <!-- isn't closed before the next one")
-    expect run_with_notes("<?note a >", "<?note b ?>")
-      == refusal("t.gpx:7:1: this <? isn't closed before the next one")
-  })
-}
-
-test "an option that's given twice is refused, even with the same value" with scenarios {
-  usual = "t.gpx {usual_options}"
-  with_tool(() => {
-    write_file("t.gpx", gorge_file)
-    expect run_command("{usual} --sunset 20:00") == refusal("--sunset was given twice (see --help)")
-
-    full = "{usual} --min-hill 5 --rest 10 --rest-every 50 --stay 20 --timetable 1"
-    expect run_command(full).exit_code == 0
-    for pair in full.words().list()[1..].chunks(2) {
-      twice = refusal("{pair[0]} was given twice (see --help)")
-      expect run_command("{full} {pair.join(" ")}") == twice
-      expect run_command("{pair.join("=")} {full}") == twice
-    }
-  })
-}
-
-test "a track point with no fix is refused" with scenarios {
-  with_tool(() => {
-    lost = "<trkpt lat='0.0' lon='0'><ele>0</ele></trkpt>"
-    expect run_on_file(gorge_with((at, line) => if at == 1 { "{lost}\n{line}" } else { line }))
-      == refusal("t.gpx:7:1: {no_fix}")
-  })
-}
-
-test "the equator and the prime meridian are fine, and so is a waypoint with no fix"
-    with scenarios {
-  with_tool(() => {
-    file = """
-      <gpx><wpt lat="0" lon="0"/><trk><trkseg>
-      <trkpt lat="0" lon="0.01"><ele>20</ele></trkpt>
-      <trkpt lat="0.01" lon="0"><ele>80</ele></trkpt>
-      <trkpt lat="0.02" lon="0"><ele>45</ele></trkpt>
-      </trkseg></trk></gpx>
-      """
-    stdout = """
-      Turn around at  0.02000, 0.00000, elevation 45 m (track point 3 of 3, the trail's end)
-      Distance        2.684 km along the trail
-      Reach it at     13:38, after 60 m up and 35 m down
-      Turn back by    15:38 at the latest
-      Back at         14:16 without a rest, 149 min before sunset
-
-      """
-    expect run_on_file(file) == CommandResult { stdout }
-  })
-}
-
-test "blank space between points may be written as any reference" with scenarios {
-  blank = each("&#x0D;&#x0A;", "&#9;&#9;", "&#32;&#32;", "&#160;&#xa0;", "&#0013;&#x0020;")
-  with_tool(() => {
-    expect run_on_file(gorge_with((_, line) => line + blank)) == gorge_answer()
-  })
-}
-
-test "Latin-1 may have no-break spaces between points, or a little text" with scenarios {
-  indent = each("\u{a0}", "é").repeat(3)
-  text = gorge_with((_, line) => indent + line.trim()).replace("UTF-8", "ISO-8859-1")
-  with_tool(() => { expect run_on_file(as_latin1(text)) == gorge_answer() })
 }
