@@ -1,8 +1,8 @@
 // Which files are refused, and which are accepted. gpx.tests tries the reader on far more damage.
 import server/scenarios { CommandResult, write_file }
-import ../encoding { as_latin1 }
+import ../encoding { as_latin1, as_utf16_le }
 import ../main { run, run_on, run_on_file, with_tool }
-import ./tracks { gorge_with, track_north }
+import ./tracks { gorge_file, gorge_with, knoll, track_file, track_north }
 import ./wording { gorge_answer, missing_warning, no_fix, refusal }
 
 test "a bad file is refused" with scenarios {
@@ -14,6 +14,50 @@ test "a bad file is refused" with scenarios {
 
     write_file("one.gpx", track_north([100]))
     expect run("one.gpx") == refusal("one.gpx: its track never leaves the first point")
+  })
+}
+
+test "a file that's cut short after a whole point is refused" with scenarios {
+  with_tool(() => {
+    cut = track_file(knoll[..2]).trim_suffix("</trkseg></trk></gpx>")
+    expect run_on_file(cut) == refusal("t.gpx:4:1: the file ends before </trkseg>")
+  })
+}
+
+test "routes and extensions are left out" with scenarios {
+  with_tool(() => {
+    file = """
+      <gpx xmlns="http://www.topografix.com/GPX/1/1" xmlns:x="urn:x">
+      <rte><rtept lat="10" lon="10"><ele>3000</ele></rtept></rte>
+      <trk><trkseg>
+      <trkpt lat="46" lon="8"><ele>700</ele><x:ele>3000</x:ele></trkpt>
+      <trkpt lat="46.012" lon="8.003"><ele>860</ele><extensions><ele>3000</ele></extensions></trkpt>
+      <trkpt lat="46.025" lon="8.001"><ele>815</ele></trkpt>
+      <extensions><trkpt lat="11" lon="11"/></extensions>
+      </trkseg></trk></gpx>
+      """
+    stdout = """
+      Turn around at  46.02500, 8.00100, elevation 815 m (track point 3 of 3, the trail's end)
+      Distance        2.808 km along the trail
+      Reach it at     13:50, after 160 m up and 45 m down
+      Turn back by    15:33 at the latest
+      Back at         14:32 without a rest, 133 min before sunset
+
+      """
+    expect run_on_file(file) == CommandResult { stdout }
+  })
+}
+
+test "a file that has only a route is refused" with scenarios {
+  with_tool(() => {
+    file = """
+      <gpx><rte>
+      <rtept lat="46" lon="8"><ele>700</ele></rtept>
+      <rtept lat="46.01" lon="8"><ele>800</ele></rtept>
+      </rte></gpx>
+      """
+    expect run_on_file(file)
+      == refusal("t.gpx: it has no track points (waypoints and route points don't count)")
   })
 }
 
@@ -102,6 +146,20 @@ test "a comment or an instruction that runs on into the next one is refused" wit
   })
 }
 
+test "a CDATA section that runs on into the next one is refused" with scenarios {
+  with_tool(() => {
+    file = """
+      <gpx><trk><trkseg>
+      <trkpt lat="46" lon="8"><ele>700</ele><name><![CDATA[car park]></name></trkpt>
+      <trkpt lat="46.012" lon="8.003"><ele>860</ele></trkpt>
+      <trkpt lat="46.025" lon="8.001"><ele>815</ele><name><![CDATA[hut]]></name></trkpt>
+      </trkseg></trk></gpx>
+      """
+    expect run_on_file(file)
+      == refusal("t.gpx:2:45: this <![CDATA[ isn't closed before the next one")
+  })
+}
+
 test "blank space between points may be written as any reference" with scenarios {
   blank = each("&#x0D;&#x0A;", "&#9;&#9;", "&#32;&#32;", "&#160;&#xa0;", "&#0013;&#x0020;")
   with_tool(() => {
@@ -113,4 +171,17 @@ test "Latin-1 may have no-break spaces between points, or a little text" with sc
   indent = each("\u{a0}", "é").repeat(3)
   text = gorge_with((_, line) => indent + line.trim()).replace("UTF-8", "ISO-8859-1")
   with_tool(() => { expect run_on_file(as_latin1(text)) == gorge_answer() })
+}
+
+test "eight ÿ in a row are taken for a wiped block, but only in Latin-1" with scenarios {
+  count = each(7, 8)
+  text = gorge_file.utf8_lossy().replace("Car park", "ÿ".repeat(count))
+  with_tool(() => {
+    expect run_on_file(text) == gorge_answer()
+    expect run_on_file(as_utf16_le(text)) == gorge_answer()
+
+    wiped = refusal("t.gpx:3:35: part of the file has been wiped")
+    expect run_on_file(as_latin1(text.replace("UTF-8", "ISO-8859-1")))
+      == if count == 8 { wiped } else { gorge_answer() }
+  })
 }

@@ -5,7 +5,7 @@ import ../main { run_on, with_tool }
 import ./drawn { as_gpx, as_options, request_for, wandering_track }
 import ./model { decimal }
 import ./tracks { plain }
-import ./wording { low_hills_warning, missing_warning }
+import ./wording { low_hills_warning, missing_warning, no_time_to_walk }
 
 const ridge: List<Text> = ["46.5 8 1480", "46.5179864 8 1560", "46.5809388 8 900"]
 
@@ -195,9 +195,7 @@ test "the warning of low hills stays in meters" with scenarios {
 
 test "--miles changes no refusal, nor the sentence for no safe turnaround" with scenarios {
   with_tool(() => {
-    reason = "a start at 16:20 leaves no time to walk, with sunset at 16:45 and a margin of 30 min"
-    expect run_on(ridge, "--start 16:20 --miles")
-      == CommandResult { exit_code: 1, stdout: "No safe turnaround: {reason}.\n" }
+    expect run_on(ridge, "--start 16:20 --miles") == no_time_to_walk("16:20", "16:45")
     expect run_on(["46 8 10", "46.1 8 10001"], "--miles") == run_on(["46 8 10", "46.1 8 10001"])
     expect run_on(ridge, "--timetable 0.099 --miles") == run_on(ridge, "--timetable 0.099")
   })

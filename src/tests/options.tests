@@ -1,7 +1,7 @@
 // Which options are refused, and which are accepted.
-import server/scenarios { run_command, write_file }
+import server/scenarios { CommandResult, run_command, write_file }
 import ../main { run, run_on, usual_options, with_tool }
-import ./tracks { gorge_file, plain }
+import ./tracks { gorge_file, knoll, plain }
 import ./wording { refusal }
 
 test "a bad option is refused" with scenarios {
@@ -52,7 +52,8 @@ test "the timetable's spacing is at least 0.1 km, with up to three places" with 
   })
 }
 
-test "an option that's given twice is refused, even with the same value" with scenarios {
+test "an option that takes a value is refused if it's given twice, even with the same one"
+    with scenarios {
   usual = "t.gpx {usual_options}"
   with_tool(() => {
     write_file("t.gpx", gorge_file)
@@ -65,5 +66,19 @@ test "an option that's given twice is refused, even with the same value" with sc
       expect run_command("{full} {pair.join(" ")}") == twice
       expect run_command("{pair.join("=")} {full}") == twice
     }
+  })
+}
+
+test "--miles may be given twice" with scenarios {
+  with_tool(() => {
+    stdout = """
+      Turn around at  46.02500, 8.00100, elevation 2674 ft (track point 3 of 3, the trail's end)
+      Distance        1.74 mi along the trail
+      Reach it at     13:50, after 525 ft up and 148 ft down
+      Turn back by    15:33 at the latest
+      Back at         14:32 without a rest, 133 min before sunset
+
+      """
+    expect run_on(knoll, "--miles --miles") == CommandResult { stdout }
   })
 }

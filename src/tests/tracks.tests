@@ -13,6 +13,7 @@ pub fn track_file(points: [Text]) -> Text {
 }
 
 pub const plain: List<Text> = ["46 8 500", "46.15 8 500"]
+pub const knoll: List<Text> = ["46 8 700", "46.012 8.003 860", "46.025 8.001 815"]
 
 // Twenty humps of 9 m, over 8.9 km.
 pub const humps = List.filled_by(41, at => "{decimal(46_000 + 2 * at, 3)} 8 {1000 + at % 2 * 9}")

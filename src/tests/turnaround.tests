@@ -1,8 +1,8 @@
 // Where the command turns the hiker around, and how it says so.
 import server/scenarios { CommandResult, write_file }
 import ../main { run, run_on, with_tool }
-import ./tracks { humps, track_north }
-import ./wording { missing_warning, out_of_daylight }
+import ./tracks { humps, knoll, track_north }
+import ./wording { missing_warning, no_time_to_walk, out_of_daylight }
 
 test "it prints the point, its distance and the times" with scenarios {
   with_tool(() => {
@@ -63,6 +63,21 @@ test "--min-hill says what's jitter and what's a hill" with scenarios {
   })
 }
 
+test "a small dip on a longer climb is leveled" with scenarios {
+  with_tool(() => {
+    stdout = """
+      Turn around at  46.01200, 8.00000, elevation 126 m (track point 4 of 4, the trail's end)
+      Distance        1.334 km along the trail
+      Reach it at     13:18, after 26 m up and 0 m down
+      Turn back by    15:58 at the latest
+      Back at         13:36 without a rest, 189 min before sunset
+
+      """
+    expect run_on(["46 8 100", "46.004 8 120", "46.008 8 111", "46.012 8 126"])
+      == CommandResult { stdout }
+  })
+}
+
 test "humps that count are timed as far as the turnaround" with scenarios {
   with_tool(() => {
     place = "46.06077, 8.00000, elevation 1003 m (between track points 31 and 32 of 41)"
@@ -73,24 +88,21 @@ test "humps that count are timed as far as the turnaround" with scenarios {
 
 test "it says so when no point is safe" with scenarios {
   with_tool(() => {
-    too_slow = "a start at 13:00 leaves no time to walk, with sunset at 14:00"
-    expect run("canyon.gpx --sunset 14:00 --pace 20000") == CommandResult {
-      exit_code: 1,
-      stdout: "No safe turnaround: {too_slow} and a margin of 30 min.\n",
-    }
+    expect run("canyon.gpx --sunset 14:00 --pace 20000") == no_time_to_walk("13:00", "14:00")
 
-    too_late = "a start at 17:00 leaves no time to walk, with sunset at 16:30"
-    expect run("canyon.gpx --start 17:00 --sunset 16:30") == CommandResult {
-      exit_code: 1,
-      stdout: "No safe turnaround: {too_late} and a margin of 30 min.\n",
-    }
+    expect run("canyon.gpx --start 17:00 --sunset 16:30") == no_time_to_walk("17:00", "16:30")
+  })
+}
+
+test "a sunset after midnight is taken to be on the start's day" with scenarios {
+  with_tool(() => {
+    expect run_on(knoll, "--sunset 00:30") == no_time_to_walk("13:00", "00:30")
   })
 }
 
 test "a point less than a meter out is no turnaround" with scenarios {
   with_tool(() => {
-    reason = "a start at 16:14 leaves no time to walk, with sunset at 16:45 and a margin of 30 min"
     expect run_on(["46 8 10", "46.000001 8 10", "47 8 10"], "--start 16:14 --pace 600")
-      == CommandResult { exit_code: 1, stdout: "No safe turnaround: {reason}.\n" }
+      == no_time_to_walk("16:14", "16:45")
   })
 }

@@ -31,6 +31,32 @@ test "a placeholder for an elevation is a missing one" with scenarios {
   })
 }
 
+test "all tracks and segments are walked in order, and an empty one isn't counted" with scenarios {
+  with_tool(() => {
+    file = """
+      <gpx><trk><trkseg>
+      <trkpt lat="46" lon="8"><ele>1400</ele></trkpt>
+      <trkpt lat="46.01" lon="8.004"><ele>1460</ele></trkpt>
+      </trkseg><trkseg/><trkseg>
+      <trkpt lat="46.02" lon="8.01"><ele>1330</ele></trkpt>
+      <trkpt lat="46.03" lon="8.012"><ele>1210</ele></trkpt>
+      </trkseg></trk><trk><trkseg>
+      <trkpt lat="46.06" lon="8.02"><ele>900</ele></trkpt>
+      <trkpt lat="46.07" lon="8.02"><ele>880</ele></trkpt>
+      </trkseg></trk></gpx>
+      """
+    stdout = """
+      Turn around at  46.04877, 8.01700, elevation 1016 m (between track points 4 and 5 of 6)
+      Distance        5.604 km along the trail
+      Reach it at     14:22, after 60 m up and 444 m down
+      Turn back by    14:22 at the latest
+      Back at         16:15 without a rest, 30 min before sunset
+
+      """
+    expect run_on_file(file) == CommandResult { stdout, stderr: segments_warning(3) }
+  })
+}
+
 fn with_elevation(line: Str, meters: Str) -> Text {
   "{line.cut_text("<ele>").0}<ele>{meters}</ele></trkpt>"
 }

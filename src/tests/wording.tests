@@ -19,6 +19,12 @@ pub fn gorge_answer() -> CommandResult {
   CommandResult { stdout: out_of_daylight(place, "5.450", "14:24", 99, 435) }
 }
 
+// The answer when there's no turnaround, for a hiker with the usual margin and no stay.
+pub fn no_time_to_walk(start: Str, sunset: Str) -> CommandResult {
+  reason = "a start at {start} leaves no time to walk, with sunset at {sunset}"
+  CommandResult { exit_code: 1, stdout: "No safe turnaround: {reason} and a margin of 30 min.\n" }
+}
+
 pub fn refusal(message: Str) -> CommandResult {
   CommandResult { exit_code: 2, stderr: "turnaround: {message}\n" }
 }
