@@ -88,12 +88,37 @@ fn pass_over(edit reader: Reader, root: Element, outer: Element, is_in_track: Bo
   }
 }
 
+// The order decides which refusal wins. Damage inside a point is reported before a lack of a fix.
 fn read_point(edit reader: Reader, root: Element, point: Element) -> TrackPoint {
+  position = read_position(reader, point)
+  elevation = read_elevation(edit reader, root)
+  if position.has_no_fix() {
+    reason = "this track point is at latitude 0, longitude 0, which a receiver with no fix writes"
+    fail reader.error(point, reason)
+  }
+
+  TrackPoint { position, elevation }
+}
+
+fn Position.has_no_fix(self) -> Bool { @latitude == 0.0 and @longitude == 0.0 }
+
+fn read_position(reader: Reader, point: Element) -> Position {
   latitude =
     latitude_of(point) else fail reader.error(point, "a track point needs a lat from -90 to 90")
   longitude =
     longitude_of(point) else fail reader.error(point, "a track point needs a lon from -180 to 180")
+  Position { latitude, longitude }
+}
 
+fn latitude_of(point: Element) -> Latitude? { Latitude.of(try number_attribute(point, "lat")) }
+fn longitude_of(point: Element) -> Longitude? { Longitude.of(try number_attribute(point, "lon")) }
+
+fn number_attribute(element: Element, name: Str) -> F64? {
+  (try element.attributes.get(name)).trim().to_float()
+}
+
+// Reads all that's inside the current point, and leaves it.
+fn read_elevation(edit reader: Reader, root: Element) -> Elevation? {
   var elevation: Elevation? = none
   each_child(edit reader, root, "ele", (edit in_element, element) => {
     if elevation is not none {
@@ -106,19 +131,7 @@ fn read_point(edit reader: Reader, root: Element, point: Element) -> TrackPoint 
       else fail in_element.error(element, "an elevation must be from -1000 to 10000 meters")
   })
 
-  if latitude == 0.0 and longitude == 0.0 {
-    reason = "this track point is at latitude 0, longitude 0, which a receiver with no fix writes"
-    fail reader.error(point, reason)
-  }
-
-  TrackPoint { position: Position { latitude, longitude }, elevation }
-}
-
-fn latitude_of(point: Element) -> Latitude? { Latitude.of(try number_attribute(point, "lat")) }
-fn longitude_of(point: Element) -> Longitude? { Longitude.of(try number_attribute(point, "lon")) }
-
-fn number_attribute(element: Element, name: Str) -> F64? {
-  (try element.attributes.get(name)).trim().to_float()
+  elevation
 }
 
 // What devices and elevation maps write when they don't know the height.

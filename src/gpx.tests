@@ -196,16 +196,50 @@ test "a bad position is refused" {
   expect refusal(in_segment("<trkpt lat='0'/>")).contains("needs a lon")
 }
 
+const bad_elevations = ["high", "NaNa", "-NaN", "inf", "12 m", "-9999.0001", "10000.1", "1e308"]
+
 test "a bad elevation is refused" {
-  bad = each("high", "NaNa", "-NaN", "inf", "12 m", "-9999.0001", "10000.1", "1e308")
-  expect refusal(in_segment("<trkpt lat='0' lon='0'><ele>{bad}</ele></trkpt>"))
+  expect refusal(in_segment("<trkpt lat='1' lon='2'><ele>{each(bad_elevations)}</ele></trkpt>"))
     == "an elevation must be from -1000 to 10000 meters"
+}
+
+const zeros = ["0", "0.0000000", "-0", "-0.0", " +0 ", "0e5"]
+const near_zero = ["0.0000001", "-1e-300", "1"]
+
+test "a file is refused at its first track point with no fix, and only if it has one" (seed: u64) {
+  var rng = random.new(seed)
+  var points = "", first_lost: Int? = none
+  for line in 1..=4 {
+    (is_on_equator, is_on_meridian) = (rng.below(2) == 0, rng.below(2) == 0)
+    lat = if is_on_equator { zeros[rng.below(6)] } else { near_zero[rng.below(3)] }
+    lon = if is_on_meridian { zeros[rng.below(6)] } else { near_zero[rng.below(3)] }
+    if is_on_equator and is_on_meridian and first_lost is none { first_lost = line }
+    elevation = ["", "<ele>0</ele>", "<ele>1500</ele>"][rng.below(3)]
+    points.add("<trkpt lat='{lat}' lon='{lon}'>{elevation}</trkpt>\n")
+    points.add(["", "</trkseg></trk><wpt lat='0' lon='0'/><trk><trkseg>"][rng.below(2)])
+  }
+
+  track = read(in_segment(points)) catch e {
+    expect first_lost == e.line and e.message.contains("no fix")
+    return
+  }
+
+  expect first_lost is none
+  expect track.points.size == 4
+}
+
+test "a damaged point with no fix is refused for the damage" {
+  expect refusal(in_segment("<trkpt lat='0' lon='0'><ele>{each(bad_elevations)}</ele></trkpt>"))
+    == "an elevation must be from -1000 to 10000 meters"
+  expect refusal(in_segment("<trkpt lat='0' lon='0'><ele>1</ele><ele>2</ele></trkpt>"))
+    == "this point has two elevations"
+  expect refusal("<gpx><trk><trkpt lat='0' lon='0'/></trk></gpx>") == "<trkpt> doesn't belong here"
 }
 
 test "a file that isn't laid out as GPX is refused" {
   expect refusal(each("<kml/>", "<notgpx/>")) == "this isn't a GPX file"
-  expect refusal("<gpx><trk><trkpt lat='0' lon='0'/></trk></gpx>") == "<trkpt> doesn't belong here"
-  expect refusal(in_segment("<trkpt lat='0' lon='0'><ele>1</ele><ele>2</ele></trkpt>"))
+  expect refusal("<gpx><trk><trkpt lat='1' lon='2'/></trk></gpx>") == "<trkpt> doesn't belong here"
+  expect refusal(in_segment("<trkpt lat='1' lon='2'><ele>1</ele><ele>2</ele></trkpt>"))
     == "this point has two elevations"
 }
 
@@ -375,19 +409,6 @@ test "a long name in another encoding isn't taken for a wiped block" {
   expect read(concat(["<gpx><name>", name, "</name></gpx>"])) == Track {}
 }
 
-test "a point that has lost the start of its tag is refused, and not passed over as text" {
-  point_tag = "<trkpt lat='1' lon='2'/>"
-  for lost in 1..point_tag.size {
-    expect refusal(in_segment("{point_tag}\n{point_tag[lost..]}\n{point_tag}"))
-      == "this > ends a tag that never began"
-  }
-}
-
-test "a > is allowed in a name, and a line end may be written as a reference" {
-  points = "&#13;\n<trkpt lat='1' lon='2'><name>A > B</name></trkpt>&#13;\n"
-  expect read(in_segment(points)).points == [point(1.0, 2.0, none)]
-}
-
 // Comments and instructions, each with the ways to mistype its end.
 const asides: List<(Text, Text, List<Text>)> = [
   ("<!--", "-->", ["", ">", "->", "--", "-- >", "--!>", "—>", "?>"]),
@@ -437,29 +458,17 @@ test "a CDATA section that's left open loses no point" {
   expect track.points.size == 5
 }
 
-const zeros = ["0", "0.0000000", "-0", "-0.0", " +0 ", "0e5"]
-const near_zero = ["0.0000001", "-1e-300", "1"]
-
-test "a file is refused at its first track point with no fix, and only if it has one" (seed: u64) {
-  var rng = random.new(seed)
-  var points = "", first_lost: Int? = none
-  for line in 1..=4 {
-    (is_on_equator, is_on_meridian) = (rng.below(2) == 0, rng.below(2) == 0)
-    lat = if is_on_equator { zeros[rng.below(6)] } else { near_zero[rng.below(3)] }
-    lon = if is_on_meridian { zeros[rng.below(6)] } else { near_zero[rng.below(3)] }
-    if is_on_equator and is_on_meridian and first_lost is none { first_lost = line }
-    elevation = ["", "<ele>0</ele>", "<ele>1500</ele>"][rng.below(3)]
-    points.add("<trkpt lat='{lat}' lon='{lon}'>{elevation}</trkpt>\n")
-    points.add(["", "</trkseg></trk><wpt lat='0' lon='0'/><trk><trkseg>"][rng.below(2)])
+test "a point that has lost the start of its tag is refused, and not passed over as text" {
+  point_tag = "<trkpt lat='1' lon='2'/>"
+  for lost in 1..point_tag.size {
+    expect refusal(in_segment("{point_tag}\n{point_tag[lost..]}\n{point_tag}"))
+      == "this > ends a tag that never began"
   }
+}
 
-  track = read(in_segment(points)) catch e {
-    expect first_lost == e.line and e.message.contains("no fix")
-    return
-  }
-
-  expect first_lost is none
-  expect track.points.size == 4
+test "a > is allowed in a name, and a line end may be written as a reference" {
+  points = "&#13;\n<trkpt lat='1' lon='2'><name>A > B</name></trkpt>&#13;\n"
+  expect read(in_segment(points)).points == [point(1.0, 2.0, none)]
 }
 
 fn drawn_blank(edit rng: random.Rng) -> Text {
