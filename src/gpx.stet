@@ -12,6 +12,14 @@ pub data TrackPoint { position: Position, elevation: Elevation? }
 // The points of all the file's tracks, in order, and how many segments they came from.
 pub data Track { points: List<TrackPoint> = [], segments: Int = 0 }
 
+// The elements that are read, by their names, from the outside in.
+table Tag | is_in_track: Bool {
+  trk     | false
+  trkseg  | true
+  trkpt   | true
+  ele     | true
+}
+
 pub fn read(file: [u8]) -> Track {
   if wiped_at(file) is some(at) {
     intact = encoding.decode(file[..at])
@@ -25,10 +33,10 @@ pub fn read(file: [u8]) -> Track {
   if root.local_name() != "gpx" { fail reader.error(root, "this isn't a GPX file") }
 
   var track = Track {}
-  each_child(edit reader, root, "trk", (edit in_track, _) => {
-    each_child(edit in_track, root, "trkseg", (edit in_segment, _) => {
+  each_child(edit reader, root, :trk, (edit in_track, _) => {
+    each_child(edit in_track, root, :trkseg, (edit in_segment, _) => {
       size_before = track.points.size
-      each_child(edit in_segment, root, "trkpt", (edit in_point, point) => {
+      each_child(edit in_segment, root, :trkpt, (edit in_point, point) => {
         track.points.push(read_point(edit in_point, root, point))
       })
 
@@ -41,7 +49,8 @@ pub fn read(file: [u8]) -> Track {
 }
 
 // A failed write or memory card leaves a block of zeros or of 0xff, and the tags on either side of
-// it may happen to match. No text has eight of those in a row, and fewer can't hide a point.
+// it may happen to match. Fewer than eight of those can't hide a point. Eight ÿ in Latin-1 are the
+// same bytes as such a block, so they're refused too.
 fn wiped_at(file: [u8]) -> Size? { file.find_bytes([0x00; 8]) else file.find_bytes([0xff; 8]) }
 
 // GPX's own elements are in the root's namespace, in that of either version of GPX, or in none.
@@ -56,23 +65,25 @@ fn is_extension(element: Element, root: Element) -> Bool {
     or (element.namespace is not none and not is_gpx(element, root))
 }
 
-// Visits the current element's children that have this name, and passes over the rest.
+// Visits the current element's children that have this tag, and passes over the rest.
 fn each_child<E>(
   edit reader: Reader,
   root: Element,
-  name: Str,
+  tag: Tag,
   visit: fn(edit Reader, Element) fails E,
 ) {
   while reader.next_child() is some(child) {
-    if child.local_name() == name and is_gpx(child, root) {
+    if child.local_name() == tag.name and is_gpx(child, root) {
       visit(edit reader, child)
     } else {
-      pass_over(edit reader, root, child, is_in_track: name != "trk")
+      pass_over(edit reader, root, child, tag.is_in_track)
     }
   }
 }
 
-// Skips an element with all it holds, but fails if that could leave out part of the trail.
+// Skips an element with all it holds, but fails if that could leave out part of the trail. Inside a
+// track, anything with a `lat` but a waypoint may be a misnamed track point. Outside one, it's a
+// route point or the like.
 fn pass_over(edit reader: Reader, root: Element, outer: Element, is_in_track: Bool) {
   var next: Element? = outer
   while next is some(element) {
@@ -120,7 +131,7 @@ fn number_attribute(element: Element, name: Str) -> F64? {
 // Reads all that's inside the current point, and leaves it.
 fn read_elevation(edit reader: Reader, root: Element) -> Elevation? {
   var elevation: Elevation? = none
-  each_child(edit reader, root, "ele", (edit in_element, element) => {
+  each_child(edit reader, root, :ele, (edit in_element, element) => {
     if elevation is not none {
       fail in_element.error(element, "this point has two elevations")
     }
