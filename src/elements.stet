@@ -73,12 +73,31 @@ pub fn Reader.root(edit self) -> Element {
 
 // Enters the current element's next child. If there are no more, it leaves the current element.
 pub fn Reader.next_child(edit self) -> Element? {
+  @skip_stray_text()
+  @next_tag()
+}
+
+// Text between children may be all that's left of a damaged child. So it can't have a >, as one
+// that has lost its < would, or be long enough to have been written over one.
+fn Reader.skip_stray_text(edit self) {
+  if @is_self_closed { return }
   start = @scanner.offset()
-  if stray_bytes(@text_before_tag(is_between_children: true)) > most_stray_bytes {
-    fail @scanner.error_at(start, "expected a tag, but found text")
+  var text = ""
+  loop {
+    plain_start = @scanner.offset()
+    plain = @scanner.eat_until('<')
+    if plain.find('>') is some(at) {
+      fail @scanner.error_at(plain_start + at, "this > ends a tag that never began")
+    }
+
+    text.add(plain)
+    marked = @non_tag_markup() else break
+    text.add(marked)
   }
 
-  @next_tag()
+  if stray_bytes(text) > most_stray_bytes {
+    fail @scanner.error_at(start, "expected a tag, but found text")
+  }
 }
 
 // Counts all but the spaces, tabs, line ends and no-break spaces, however those are written.
@@ -168,26 +187,22 @@ fn Reader.enclosed(edit self, opener: Str, closer: Str) -> Text? {
   inside
 }
 
-fn Reader.text_before_tag(edit self, is_between_children: Bool = false) -> Text {
+fn Reader.text_before_tag(edit self) -> Text {
   var text = ""
   if @is_self_closed { return text }
   loop {
-    start = @scanner.offset()
-    plain = @scanner.eat_until('<')
-
-    // Otherwise a child that has lost its < would be passed over as text.
-    if is_between_children and plain.find('>') is some(at) {
-      fail @scanner.error_at(start + at, "this > ends a tag that never began")
-    }
-
-    text.add(plain)
-    if @scanner.rest.get(1) is not some('!' | '?') { return text }  // A shortcut for plain tags.
-    if @cdata_section() is some(section) {
-      text.add(section)
-    } else if not @skip_comment_or_instruction() {
-      return text
-    }
+    text.add(@scanner.eat_until('<'))
+    marked = @non_tag_markup() else return text
+    text.add(marked)
   }
+}
+
+// If a CDATA section, a comment or an instruction comes next, consumes it and returns the text that
+// it adds, which is empty for the last two.
+fn Reader.non_tag_markup(edit self) -> Text? {
+  if @scanner.rest.get(1) is not some('!' | '?') { return none }  // A shortcut for plain tags.
+  if @cdata_section() is some(section) { return section }
+  if @skip_comment_or_instruction() { "" } else { none }
 }
 
 // A section may quote its own opener. But if that comes after its element's end tag, the section
