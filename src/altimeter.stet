@@ -1,6 +1,6 @@
 // Finds where the recorded elevation stays the same for so long that the altimeter may be stuck.
 import ./gpx { TrackPoint }
-import ./walking { Distance, Station }
+import ./walking { Distance, Station, distances_never_fall }
 
 const fewest_readings = 10
 const shortest_run: Distance = 1_000_000
@@ -32,10 +32,7 @@ spec fn is_stuck(points: [TrackPoint], stations: [Station], first: Int, last: In
 
 // Returns the first run that's long enough to doubt, at its full length.
 pub fn stuck_run(points: [TrackPoint], stations: [Station]) -> Run? {
-  proved require stations.size == points.size
-  proved require every far in 0..stations.size {
-    every near in 0..far { stations[near].distance <= stations[far].distance }
-  }
+  proved require stations.size == points.size, distances_never_fall(stations)
 
   claim if result is some(run) { is_stuck(points, stations, run.first, run.last) }
 

@@ -3,11 +3,6 @@ part of plan
 
 const mile = 1_609_344  // In millimeters.
 
-// The hiker can turn around here and keep the margin.
-pub spec fn is_in_reach(hike: Hike, profile: [Station], place: Place) -> Bool {
-  is_on_trail(profile, place) and keeps_margin(hike, homecoming(hike, profile, place))
-}
-
 // A hiker who was told of `place` can turn at `other` instead, and keeps the margin both by the
 // plan and by the last minute to turn back from `place`.
 spec fn can_turn_instead(other: Place, place: Place, hike: Hike, profile: [Station]) -> Bool {
@@ -47,7 +42,7 @@ spec fn is_nearest_if_safe(hundredths: Int, place: Place, hike: Hike, profile: [
 // that would eat into the margin, where it's rounded down. A few meters can bring a whole rest each
 // way.
 pub fn hundredths_of_a_mile(hike: Hike, profile: [Station], places: [Place]) -> List<Int> {
-  proved require every at in 1..profile.size { profile[at - 1].distance <= profile[at].distance }
+  proved require distances_never_fall(profile)
   proved require profile.size > 0, profile[0].distance == 0
   proved require every place in places { is_in_reach(hike, profile, place) }
 
@@ -59,16 +54,8 @@ pub fn hundredths_of_a_mile(hike: Hike, profile: [Station], places: [Place]) -> 
   places.map(place => hundredths_at(place, trips, hike, profile))
 }
 
-spec fn are_safe_trips(trips: [Trip], hike: Hike, profile: [Station]) -> Bool {
-  trips.size <= profile.size
-    and (every index, trip in trips { is_trip_to(index, trip, hike.pace, profile) })
-    and every index in trips.size..profile.size {
-      not is_in_reach(hike, profile, Place { index, past: 0 })
-    }
-}
-
 fn hundredths_at(place: Place, trips: [Trip], hike: Hike, profile: [Station]) -> Int {
-  proved require every at in 1..profile.size { profile[at - 1].distance <= profile[at].distance }
+  proved require distances_never_fall(profile)
   proved require is_in_reach(hike, profile, place), profile[0].distance == 0
   proved require are_safe_trips(trips, hike, profile)
 

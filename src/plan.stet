@@ -4,8 +4,8 @@ part timetable, miles, proofs/plan
 import ./clock { ClockTime }
 import ./resting { Rests, minutes_rested }
 import ./walking {
-  Pace, Place, Station, climb_to, descent_to, is_on_trail, leg_ticks, share_down, share_up,
-  ticks_per_minute,
+  Pace, Place, Station, climb_to, descent_to, distances_never_fall, is_on_trail, leg_ticks,
+  share_down, share_up, ticks_per_minute,
 }
 
 pub type Margin = Int where it >= 0, "can't be negative"  // In minutes.
@@ -41,7 +41,7 @@ spec fn ticks_home(pace: Pace, profile: [Station], index: Int) -> Int {
 // descent.
 pub proof fn way_home_is_reversed(pace: Pace, profile: [Station], index: Int) {
   require 0 <= index < profile.size
-  require every at in 1..profile.size { profile[at - 1].distance <= profile[at].distance }
+  require distances_never_fall(profile)
 
   spec level_ticks = (profile[index].distance - profile[0].distance) * pace.level.units
   spec up = climb_to(profile, index)
@@ -114,6 +114,11 @@ spec fn keeps_margin(hike: Hike, home_at: Int) -> Bool {
   home_at + ticks(hike.margin) <= ticks(hike.sunset.minute)
 }
 
+// The hiker can turn around here and keep the margin.
+pub spec fn is_in_reach(hike: Hike, profile: [Station], place: Place) -> Bool {
+  is_on_trail(profile, place) and keeps_margin(hike, homecoming(hike, profile, place))
+}
+
 spec fn distance_to(profile: [Station], place: Place) -> Int {
   profile[place.index].distance + place.past
 }
@@ -131,7 +136,7 @@ spec fn is_safe_turnaround(hike: Hike, profile: [Station], place: Place) -> Bool
 
 // Returns the last station or whole meter from which the hiker gets back with the margin intact.
 pub fn last_safe_turnaround(hike: Hike, profile: [Station]) -> Turnaround? {
-  proved require every at in 1..profile.size { profile[at - 1].distance <= profile[at].distance }
+  proved require distances_never_fall(profile)
 
   claim if result is some(turn) { is_safe_turnaround(hike, profile, turn.place) }
 
@@ -292,13 +297,18 @@ spec fn is_trip_to(index: Int, trip: Trip, pace: Pace, profile: [Station]) -> Bo
   trip.out == ticks_out(pace, profile, index) and trip.home == ticks_home(pace, profile, index)
 }
 
+// They're the trips to just those stations that are in reach, which come first.
+spec fn are_safe_trips(trips: [Trip], hike: Hike, profile: [Station]) -> Bool {
+  trips.size <= profile.size
+    and (every index, trip in trips { is_trip_to(index, trip, hike.pace, profile) })
+    and every index in 0..profile.size {
+      (index < trips.size) == is_in_reach(hike, profile, Place { index, past: 0 })
+    }
+}
+
 // Returns the trip to each station in turn, for as long as it's safe to turn around there.
 fn safe_trips(hike: Hike, profile: [Station]) -> List<Trip> {
-  claim result.size <= profile.size
-  claim every index, trip in result { is_trip_to(index, trip, hike.pace, profile) }
-  claim every index in 0..profile.size {
-    (index < result.size) == keeps_margin(hike, homecoming(hike, profile, Place { index, past: 0 }))
-  }
+  claim are_safe_trips(result, hike, profile)
 
   allowed = hike.deadline() - i128(hike.start.minute + hike.stay) * ticks_per_minute
   prove every far in 0..profile.size {

@@ -4,7 +4,8 @@ import ./gpx { Position, Track }
 import ./plan { Hike, Row, Turnaround }
 import ./trail
 import ./walking {
-  Distance, FineHeight, Place, Station, climb_to, descent_to, is_on_trail, share_down,
+  Distance, FineHeight, Place, Station, climb_to, descent_to, distances_never_fall, is_on_trail,
+  share_down,
 }
 
 pub type Units = metric | imperial
@@ -16,7 +17,7 @@ pub fn turnaround(
   turn: Turnaround,
   units: Units,
 ) -> Text {
-  proved require every at in 1..profile.size { profile[at - 1].distance <= profile[at].distance }
+  proved require distances_never_fall(profile)
   proved require plan.is_in_reach(hike, profile, turn.place), profile[0].distance == 0
 
   position = coordinates(trail.position_at(track.points, turn.place))
@@ -45,7 +46,7 @@ pub fn turnaround(
 
 // Starts with an empty line, to stand apart from the turnaround's lines.
 pub fn timetable(hike: Hike, profile: [Station], rows: [Row], units: Units) -> Text {
-  proved require every at in 1..profile.size { profile[at - 1].distance <= profile[at].distance }
+  proved require distances_never_fall(profile)
   proved require profile.size > 0, profile[0].distance == 0
   proved require every row in rows { plan.is_in_reach(hike, profile, row.place) }
 

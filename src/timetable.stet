@@ -11,7 +11,7 @@ pub data Row {
 
 // Returns a row for each multiple of `spacing` meters on the way to `end`, and then one for `end`.
 pub fn timetable(hike: Hike, profile: [Station], end: Place, spacing: Int) -> List<Row> {
-  proved require every at in 1..profile.size { profile[at - 1].distance <= profile[at].distance }
+  proved require distances_never_fall(profile)
   proved require is_safe_turnaround(hike, profile, end), profile[0].distance == 0, spacing >= 1
 
   // The multiples are all those above 0 and below the turnaround's whole meters.
@@ -59,7 +59,7 @@ spec fn is_last_place_at(profile: [Station], place: Place, distance: Int) -> Boo
 }
 
 fn place_at(distance: walking.Distance, profile: [Station]) -> Place {
-  proved require every at in 1..profile.size { profile[at - 1].distance <= profile[at].distance }
+  proved require distances_never_fall(profile)
   proved require profile.size > 0,
     profile[0].distance <= distance < profile[profile.size - 1].distance
 
@@ -109,8 +109,7 @@ spec fn exact_home(pace: Pace, profile: [Station], place: Place) -> Int {
 fn row_at(place: Place, end: Place, trips: [Trip], hike: Hike, profile: [Station]) -> Row {
   proved require is_safe_turnaround(hike, profile, end)
   proved require is_on_trail(profile, place), is_no_farther(place, end)
-  proved require end.index < trips.size, trips.size <= profile.size
-  proved require every index, trip in trips { is_trip_to(index, trip, hike.pace, profile) }
+  proved require are_safe_trips(trips, hike, profile), end.index < trips.size
 
   claim result.place == place and is_timed(result, end, hike, profile)
   claim is_in_order(result, hike) and is_in_reach(hike, profile, place)

@@ -1,7 +1,7 @@
 // Turns a track's points into the elevation profile that the walk is timed on.
 import ./gpx { Position, TrackPoint }
 import ./hills
-import ./walking { Distance, Elevation, FineHeight, Pace, Place, Station }
+import ./walking { Distance, Elevation, FineHeight, Pace, Place, Station, distances_never_fall }
 
 const earth_radius_mm = 6_371_008_800.0
 
@@ -28,9 +28,7 @@ pub fn profile(points: [TrackPoint], min_hill: hills.Height) -> List<Station> {
     every at, station in result { rounded_distance(points, at) == station.distance }
   }
 
-  claim if succeeds {
-    every at in 1..result.size { result[at - 1].distance <= result[at].distance }
-  }
+  claim if succeeds { distances_never_fall(result) }
 
   claim if succeeds {
     result.map(station => station.elevation)

@@ -18,6 +18,10 @@ pub type FineHeight = Int
 // A track point, as it lies on the trail's elevation profile.
 pub data Station { distance: Distance, elevation: Elevation }
 
+pub spec fn distances_never_fall(profile: [Station]) -> Bool {
+  every at in 1..profile.size { profile[at - 1].distance <= profile[at].distance }
+}
+
 // A station, or a place that's `past` millimeters along the leg from it to the next one.
 pub data Place { index: Size, past: Distance }
 

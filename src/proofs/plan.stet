@@ -188,7 +188,7 @@ proof fn too_slow_to_start(hike: Hike, profile: [Station], place: Place, deadlin
 
 // If a hiker who was told of `place` can turn at `far`, they can turn anywhere before it.
 proof fn nearer_is_safe(hike: Hike, profile: [Station], far: Place, place: Place) {
-  require every at in 1..profile.size { profile[at - 1].distance <= profile[at].distance }
+  require distances_never_fall(profile)
   require is_on_trail(profile, far), is_on_trail(profile, place)
 
   claim every near: Place {
