@@ -2,7 +2,7 @@
 import scan
 import ./elements { Element, Reader }
 import ./encoding
-import ./walking { Elevation }
+import ./walking { Elevation, millimeters_per_meter }
 
 pub type Latitude = F64 where -90.0 <= it <= 90.0
 pub type Longitude = F64 where -180.0 <= it <= 180.0
@@ -153,5 +153,5 @@ fn is_missing_elevation(text: Str) -> Bool {
 
 fn parse_elevation(text: Str) -> Elevation? {
   meters = try text.trim().to_float()
-  Elevation.of(try (meters * 1000.0).round().to_int())
+  Elevation.of(try (meters * F64(millimeters_per_meter)).round().to_int())
 }

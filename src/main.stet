@@ -8,7 +8,7 @@ import ./plan
 import ./report
 import ./resting { Rests, Span }
 import ./trail
-import ./walking { Minutes, Pace, Rate }
+import ./walking { Minutes, Pace, Rate, millimeters_per_meter }
 
 const found: u8 = 0
 const none_is_safe: u8 = 1
@@ -209,7 +209,8 @@ fn main() -> u8 {
     return complain(bad_input, "{name}:{e.line}:{e.column}: {e.message}")
   }
 
-  profile = trail.profile(track.points, (options.min_hill else default_min_hill) * 1000) catch e {
+  min_hill = (options.min_hill else default_min_hill) * millimeters_per_meter
+  profile = trail.profile(track.points, min_hill) catch e {
     return complain(bad_input, "{name}: {e.message}")
   }
 
@@ -225,7 +226,7 @@ fn main() -> u8 {
 
   choice = plan.last_safe_turnaround(hike, profile)
   if choice is some(turn) and options.min_hill is none {
-    finer = trail.profile(track.points, doubtful_min_hill * 1000) catch _ {
+    finer = trail.profile(track.points, doubtful_min_hill * millimeters_per_meter) catch _ {
       panic("whether a track is refused doesn't depend on the smallest hill")
     }
 

@@ -5,7 +5,7 @@ import ./clock { ClockTime }
 import ./resting { Rests, minutes_rested }
 import ./walking {
   Pace, Place, Station, climb_to, descent_to, distances_never_fall, is_on_trail, leg_ticks,
-  share_down, share_up, ticks_per_minute,
+  millimeters_per_meter, share_down, share_up, ticks_per_minute,
 }
 
 pub type Margin = Int where it >= 0, "can't be negative"  // In minutes.
@@ -256,7 +256,8 @@ fn farthest_from(index: Size, trip: Trip, hike: Hike, profile: [Station]) -> Pla
   }
 
   // Each rest makes the time jump, but going farther never gets the hiker back sooner.
-  var low = from.distance / 1000 + 1, high = to.distance.ceil_div(1000)
+  var low = from.distance / millimeters_per_meter + 1
+  var high = to.distance.ceil_div(millimeters_per_meter)
   while low < high {
     invariant from.distance < low * 1000 and (high - 1) * 1000 < to.distance
     invariant (low - 1) * 1000 <= distance_to(profile, farthest)
@@ -270,7 +271,7 @@ fn farthest_from(index: Size, trip: Trip, hike: Hike, profile: [Station]) -> Pla
     }
 
     meter = low + (high - low) / 2
-    place = Place { index, past: meter * 1000 - from.distance }
+    place = Place { index, past: meter * millimeters_per_meter - from.distance }
     if times_at(place, trip, hike, profile).homecoming <= hike.deadline() {
       farthest = place
       low = meter + 1

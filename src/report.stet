@@ -4,8 +4,8 @@ import ./gpx { Position, Track }
 import ./plan { Hike, Row, Turnaround }
 import ./trail
 import ./walking {
-  Distance, FineHeight, Place, Station, climb_to, descent_to, distances_never_fall, is_on_trail,
-  share_down,
+  Distance, FineHeight, Place, Station, climb_to, descent_to, distances_never_fall, fine_height,
+  is_on_trail, meters_per_kilometer, millimeters_per_meter, share_down,
 }
 
 pub type Units = metric | imperial
@@ -122,6 +122,7 @@ fn degrees(coordinate: F64) -> Text {
   if text == "-0.00000" { "0.00000" } else { text }
 }
 
+// The climb and the descent on the way to a place, in tenths of a millimeter.
 fn up_and_down(stations: [Station], place: Place) -> (FineHeight, FineHeight) {
   claim if is_on_trail(stations, place) {
     rise = if place.past == 0 {
@@ -139,12 +140,12 @@ fn up_and_down(stations: [Station], place: Place) -> (FineHeight, FineHeight) {
   for at in 0..place.index {
     invariant climb == 10 * climb_to(stations, at) and descent == 10 * descent_to(stations, at)
 
-    rise = 10 * (stations[at + 1].elevation - stations[at].elevation)
+    rise = fine_height(stations[at + 1].elevation - stations[at].elevation)
     if rise > 0 { climb += rise } else { descent -= rise }
   }
 
   (from, to) = place.leg(stations)
-  part = Int(place.share(stations, 10 * (to.elevation - from.elevation).abs()))
+  part = Int(place.share(stations, fine_height(to.elevation - from.elevation).abs()))
   if to.elevation > from.elevation { climb += part } else { descent += part }
   (climb, descent)
 }
@@ -172,8 +173,8 @@ fn miles(hundredths: Int) -> Text { "{hundredths / 100}.{(hundredths % 100).zero
 
 // Rounded down, so that a hiker who goes by the distance doesn't walk past the point.
 fn kilometers(distance: Distance) -> Text {
-  whole_meters = distance / 1000
-  "{whole_meters / 1000}.{(whole_meters % 1000).zero_pad(3)} km"
+  whole_meters = distance / millimeters_per_meter
+  "{whole_meters / meters_per_kilometer}.{(whole_meters % meters_per_kilometer).zero_pad(3)} km"
 }
 
 expect kilometers(12_005_999) == "12.005 km"

@@ -33,7 +33,7 @@ pub fn timetable(hike: Hike, profile: [Station], end: Place, spacing: Int) -> Li
 
   trips = safe_trips(hike, profile)
   proof farther_is_later(hike, profile, Place { index: end.index, past: 0 }, end)
-  multiples = (end.distance(profile) / 1000 - 1) / spacing
+  multiples = (end.distance(profile) / millimeters_per_meter - 1) / spacing
   var rows = List<Row>()
   for at in 0..multiples {
     invariant rows.size == at
@@ -44,7 +44,8 @@ pub fn timetable(hike: Hike, profile: [Station], end: Place, spacing: Int) -> Li
     invariant every row in rows { is_timed(row, end, hike, profile) and is_in_order(row, hike) }
     invariant every row in rows { is_in_reach(hike, profile, row.place) }
 
-    rows.push(row_at(place_at((at + 1) * spacing * 1000, profile), end, trips, hike, profile))
+    place = place_at((at + 1) * spacing * millimeters_per_meter, profile)
+    rows.push(row_at(place, end, trips, hike, profile))
   }
 
   rows.push(row_at(end, end, trips, hike, profile))

@@ -1,7 +1,9 @@
 // Turns a track's points into the elevation profile that the walk is timed on.
 import ./gpx { Position, TrackPoint }
 import ./hills
-import ./walking { Distance, Elevation, FineHeight, Pace, Place, Station, distances_never_fall }
+import ./walking {
+  Distance, Elevation, FineHeight, Pace, Place, Station, distances_never_fall, fine_height,
+}
 
 const earth_radius_mm = 6_371_008_800.0
 
@@ -128,7 +130,7 @@ pub fn position_at(points: [TrackPoint], place: Place) -> Position {
 pub fn elevation_at(points: [TrackPoint], stations: [Station], place: Place) -> FineHeight? {
   first = try points[place.index].elevation
   last = if place.past == 0 { first } else { try points[place.index + 1].elevation }
-  10 * first + Int(place.share(stations, 10 * (last - first)))
+  fine_height(first) + Int(place.share(stations, fine_height(last - first)))
 }
 
 // Goes this far along the great circle. Setting out by the bearing works even for points on

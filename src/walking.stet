@@ -1,6 +1,10 @@
 // How long walking takes. The arithmetic is in whole numbers, and only the last part of a leg is
 // ever rounded, so no error builds up over a long track.
 
+// These are for the code alone. Claims spell out their own numbers, so that a slip here shows.
+pub const millimeters_per_meter = 1000
+pub const meters_per_kilometer = 1000
+
 // Millimeters from the trailhead, as measured on a map.
 pub type Distance = Int where it >= 0
 
@@ -14,6 +18,10 @@ pub type Elevation = Int where -1_000_000 <= it <= 10_000_000
 // half a foot are whole numbers of those, so it rounds to either unit just as the exact height
 // does.
 pub type FineHeight = Int
+
+const tenths_per_millimeter = 10
+
+pub fn fine_height(millimeters: Int) -> FineHeight { millimeters * tenths_per_millimeter }
 
 // A track point, as it lies on the trail's elevation profile.
 pub data Station { distance: Distance, elevation: Elevation }
