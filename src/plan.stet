@@ -4,8 +4,8 @@ part timetable, miles, proofs/plan
 import ./clock { ClockTime }
 import ./resting { Rests, minutes_rested }
 import ./walking {
-  Pace, Place, Station, climb_to, descent_to, distances_never_fall, is_on_trail, leg_ticks,
-  millimeters_per_meter, share_down, share_up, ticks_per_minute,
+  Pace, Place, Station, climb_to, descent_to, distance_to, distances_never_fall, is_last_place_at,
+  is_on_trail, leg_ticks, millimeters_per_meter, place_at, share_down, share_up, ticks_per_minute,
 }
 
 pub type Margin = Int where it >= 0, "can't be negative"  // In minutes.
@@ -117,10 +117,6 @@ spec fn keeps_margin(hike: Hike, home_at: Int) -> Bool {
 // The hiker can turn around here and keep the margin.
 pub spec fn is_in_reach(hike: Hike, profile: [Station], place: Place) -> Bool {
   is_on_trail(profile, place) and keeps_margin(hike, homecoming(hike, profile, place))
-}
-
-spec fn distance_to(profile: [Station], place: Place) -> Int {
-  profile[place.index].distance + place.past
 }
 
 spec fn is_station_or_whole_meter(profile: [Station], place: Place) -> Bool {

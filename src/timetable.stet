@@ -52,24 +52,6 @@ pub fn timetable(hike: Hike, profile: [Station], end: Place, spacing: Int) -> Li
   rows
 }
 
-// Of several stations at that distance, it's the last.
-spec fn is_last_place_at(profile: [Station], place: Place, distance: Int) -> Bool {
-  is_on_trail(profile, place)
-    and distance_to(profile, place) == distance
-    and every later in place.index + 1..profile.size { profile[later].distance > distance }
-}
-
-fn place_at(distance: walking.Distance, profile: [Station]) -> Place {
-  proved require distances_never_fall(profile)
-  proved require profile.size > 0,
-    profile[0].distance <= distance < profile[profile.size - 1].distance
-
-  claim is_last_place_at(profile, result, distance)
-
-  index = profile.partition_point(station => station.distance <= distance) - 1
-  Place { index, past: distance - profile[index].distance }
-}
-
 spec fn is_timed(row: Row, end: Place, hike: Hike, profile: [Station]) -> Bool {
   opaque
 

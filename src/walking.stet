@@ -45,7 +45,29 @@ spec fn leg_length(profile: [Station], index: Int) -> Int {
   }
 }
 
+pub spec fn distance_to(profile: [Station], place: Place) -> Int {
+  profile[place.index].distance + place.past
+}
+
 pub fn Place.distance(self, profile: [Station]) -> Distance { profile[@index].distance + @past }
+
+// Of several stations at that distance, it's the last.
+pub spec fn is_last_place_at(profile: [Station], place: Place, distance: Int) -> Bool {
+  is_on_trail(profile, place)
+    and distance_to(profile, place) == distance
+    and every later in place.index + 1..profile.size { profile[later].distance > distance }
+}
+
+pub fn place_at(distance: Distance, profile: [Station]) -> Place {
+  proved require distances_never_fall(profile)
+  proved require profile.size > 0,
+    profile[0].distance <= distance < profile[profile.size - 1].distance
+
+  claim is_last_place_at(profile, result, distance)
+
+  index = profile.partition_point(station => station.distance <= distance) - 1
+  Place { index, past: distance - profile[index].distance }
+}
 
 // A leg is an even slope, so its height and its time are spread evenly along it. This is how much
 // of such an amount lies before the place, rounded down.
