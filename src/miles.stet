@@ -68,7 +68,7 @@ fn hundredths_at(place: Place, trips: [Trip], hike: Hike, profile: [Station]) ->
   if nearest == below { return nearest }
 
   // The hiker stops at the trail's end, if that comes first.
-  shown = Int((i128(nearest) * mile + 99) / 100)
+  shown = Int(divide_up(i128(nearest) * mile, 100))
   end = Place { index: profile.size - 1, past: 0 }
   beyond = if shown < end.distance(profile) { place_at(shown, profile) } else { end }
   proof nearer_is_safe(hike, profile, beyond, place)

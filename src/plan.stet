@@ -383,7 +383,7 @@ pub fn minutes_leveled(pace: Pace, profile: [Station], finer: [Station], place: 
     return none
   }
 
-  (extra + place.share_rounded_up(profile, last_leg) + ticks_per_minute - 1) / ticks_per_minute
+  divide_up(extra + place.share_rounded_up(profile, last_leg), ticks_per_minute)
 }
 
 // A rounded share compares with a whole number of minutes just as the exact one does.
@@ -406,5 +406,12 @@ fn minute_down(since_midnight: i128) -> ClockTime {
 }
 
 fn minute_up(since_midnight: i128) -> ClockTime {
-  minute_down(since_midnight + ticks_per_minute - 1)
+  ClockTime { minute: Int(divide_up(since_midnight, ticks_per_minute)) }
+}
+
+// Rounds up, as `ceil_div` does for an Int. An i128 doesn't have that.
+fn divide_up(amount: i128, divisor: i128) -> i128 {
+  claim if divisor > 0 { (result - 1) * divisor < amount <= result * divisor }
+
+  -(-amount).floor_div(divisor)
 }

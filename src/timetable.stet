@@ -112,9 +112,9 @@ fn row_at(place: Place, end: Place, trips: [Trip], hike: Hike, profile: [Station
   tick = far.parts * here.parts
   out = far.out * here.parts
   back = far.home * here.parts - here.home * far.parts
-  rested = resting.minutes_during(hike.rests, -(-far.out).floor_div(far.parts))
+  rested = resting.minutes_during(hike.rests, divide_up(far.out, far.parts))
     + hike.stay
-    + resting.minutes_during(hike.rests, -(-back).floor_div(tick))
+    + resting.minutes_during(hike.rests, divide_up(back, tick))
   homeward_at = (hike.start.minute + rested) * ticks_per_minute + (out + back).floor_div(tick)
   Row {
     place,
