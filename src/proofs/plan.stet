@@ -1,4 +1,4 @@
-// The lemmas behind the claims on the turnaround and the timetable.
+// The lemmas behind the claims of plan.stet and its parts.
 part of plan
 
 spec fn is_no_farther(near: Place, far: Place) -> Bool {
@@ -207,4 +207,15 @@ proof fn nearer_is_safe(hike: Hike, profile: [Station], far: Place, place: Place
       )
     }
   }
+}
+
+// A rounded share compares with a whole number of minutes just as the exact one does.
+proof fn rounding_is_exact(profile: [Station], place: Place, whole: Int, leg: Int) {
+  require is_on_trail(profile, place)
+
+  spec exact = whole * parts(profile, place) + leg * place.past
+  spec minute = ticks(1) * parts(profile, place)
+  spec minutes = (whole + share_up(profile, place, leg)).ceil_div(ticks(1))
+  claim (whole + share_down(profile, place, leg) >= ticks(10)) == (exact >= 10 * minute)
+  claim (minutes - 1) * minute < exact <= minutes * minute
 }
