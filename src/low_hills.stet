@@ -10,7 +10,7 @@ pub fn minutes_leveled(pace: Pace, profile: [Station], finer: [Station], place: 
   proved require every at, station in profile { finer[at].distance == station.distance }
 
   spec longer = exact_round_trip(pace, finer, place) - exact_round_trip(pace, profile, place)
-  spec minute = ticks(1) * parts(profile, place)
+  spec minute = ticks(1) * slices_per_tick(profile, place)
   claim (result is not none) == (longer >= 10 * minute)
   claim if result is some(minutes) { (minutes - 1) * minute < longer <= minutes * minute }
 
@@ -27,7 +27,7 @@ pub fn minutes_leveled(pace: Pace, profile: [Station], finer: [Station], place: 
   }
 
   last_leg = both_ways(pace, place.leg(finer)) - both_ways(pace, place.leg(profile))
-  prove longer == extra * parts(profile, place) + last_leg * place.past
+  prove longer == extra * slices_per_tick(profile, place) + last_leg * place.past
   proof rounding_is_exact(profile, place, extra, last_leg)
   if extra + place.share(profile, last_leg) < minutes_worth_a_warning * ticks_per_minute {
     return none

@@ -1,5 +1,5 @@
 // Chooses the turnaround on an elevation profile. Its parts work out the rest of the answer.
-part timetable, miles, low_hills, proofs/plan
+part exact_time, timetable, miles, low_hills, proofs/plan
 
 import ./clock { ClockTime }
 import ./resting { Rests, minutes_rested }
@@ -334,21 +334,6 @@ fn safe_trips(hike: Hike, profile: [Station]) -> List<Trip> {
   }
 
   trips
-}
-
-// The time to a place and back, in ticks that are each cut into `parts` so that it's exact.
-spec fn exact_round_trip(pace: Pace, profile: [Station], place: Place) -> Int {
-  whole_legs = ticks_out(pace, profile, place.index) + ticks_home(pace, profile, place.index)
-  whole_legs * parts(profile, place)
-    + (leg_out(pace, profile, place) + leg_home(pace, profile, place)) * place.past
-}
-
-spec fn parts(profile: [Station], place: Place) -> Int {
-  if place.past == 0 {
-    1
-  } else {
-    profile[place.index + 1].distance - profile[place.index].distance
-  }
 }
 
 fn minute_down(since_midnight: i128) -> ClockTime {

@@ -67,26 +67,16 @@ spec fn is_in_order(row: Row, hike: Hike) -> Bool {
 }
 
 // When a hiker who stayed at `end` is back at `place`, rounded down to a tick. The walking is
-// counted in ticks that are cut into the parts of both places, so that it's exact.
+// counted in ticks that are sliced for both places, so that it's exact.
 spec fn homeward(hike: Hike, profile: [Station], end: Place, place: Place) -> Int {
-  tick = parts(profile, end) * parts(profile, place)
-  out = exact_out(hike.pace, profile, end) * parts(profile, place)
-  back = exact_home(hike.pace, profile, end) * parts(profile, place)
-    - exact_home(hike.pace, profile, place) * parts(profile, end)
+  tick = slices_per_tick(profile, end) * slices_per_tick(profile, place)
+  out = exact_out(hike.pace, profile, end) * slices_per_tick(profile, place)
+  back = exact_home(hike.pace, profile, end) * slices_per_tick(profile, place)
+    - exact_home(hike.pace, profile, place) * slices_per_tick(profile, end)
   rested = minutes_rested(hike.rests, way_out(hike.pace, profile, end))
     + hike.stay
     + minutes_rested(hike.rests, back.ceil_div(tick))
   ticks(hike.start.minute + rested) + (out + back).floor_div(tick)
-}
-
-spec fn exact_out(pace: Pace, profile: [Station], place: Place) -> Int {
-  ticks_out(pace, profile, place.index) * parts(profile, place)
-    + leg_out(pace, profile, place) * place.past
-}
-
-spec fn exact_home(pace: Pace, profile: [Station], place: Place) -> Int {
-  ticks_home(pace, profile, place.index) * parts(profile, place)
-    + leg_home(pace, profile, place) * place.past
 }
 
 fn row_at(place: Place, end: Place, trips: [Trip], hike: Hike, profile: [Station]) -> Row {
@@ -109,10 +99,10 @@ fn row_at(place: Place, end: Place, trips: [Trip], hike: Hike, profile: [Station
   far = exact_trip(end, trips[end.index], hike.pace, profile)
 
   // Both places can be partway along a leg, and rounding each first could lose a minute or a rest.
-  tick = far.parts * here.parts
-  out = far.out * here.parts
-  back = far.home * here.parts - here.home * far.parts
-  rested = resting.minutes_during(hike.rests, divide_up(far.out, far.parts))
+  tick = far.slices_per_tick * here.slices_per_tick
+  out = far.out * here.slices_per_tick
+  back = far.home * here.slices_per_tick - here.home * far.slices_per_tick
+  rested = resting.minutes_during(hike.rests, divide_up(far.out, far.slices_per_tick))
     + hike.stay
     + resting.minutes_during(hike.rests, divide_up(back, tick))
   homeward_at = (hike.start.minute + rested) * ticks_per_minute + (out + back).floor_div(tick)
@@ -121,25 +111,5 @@ fn row_at(place: Place, end: Place, trips: [Trip], hike: Hike, profile: [Station
     reach_at: minute_down(times.arrival),
     turn_by: minute_down(times.last_start_home),
     homeward_at: minute_down(homeward_at),
-  }
-}
-
-// The walking to a place and home from it, in ticks that are each cut into `parts`.
-data ExactTrip { out: i128, home: i128, parts: i128 }
-
-// Takes the trip to the place's station.
-fn exact_trip(place: Place, trip: Trip, pace: Pace, profile: [Station]) -> ExactTrip {
-  proved require is_on_trail(profile, place), is_trip_to(place.index, trip, pace, profile)
-
-  claim result.out == exact_out(pace, profile, place)
-    and result.home == exact_home(pace, profile, place)
-  claim result.parts == parts(profile, place) and result.parts >= 1
-
-  (from, to) = place.leg(profile)
-  length = i128(if place.past == 0 { 1 } else { to.distance - from.distance })
-  ExactTrip {
-    out: trip.out * length + pace.ticks(from, to) * place.past,
-    home: trip.home * length + pace.ticks(to, from) * place.past,
-    parts: length,
   }
 }

@@ -86,7 +86,7 @@ proof fn homeward_is_in_time(hike: Hike, profile: [Station], end: Place, place: 
   claim if place == end { there == arrival(hike, profile, end) + ticks(hike.stay) }
 
   spec pace = hike.pace
-  spec (p, q) = (parts(profile, end), parts(profile, place))
+  spec (p, q) = (slices_per_tick(profile, end), slices_per_tick(profile, place))
   spec (out, home) = (exact_out(pace, profile, end), exact_home(pace, profile, end))
   spec left = exact_home(pace, profile, place)
   exact_times_round(pace, profile, end)
@@ -105,7 +105,7 @@ proof fn homeward_is_in_time(hike: Hike, profile: [Station], end: Place, place: 
 proof fn exact_times_round(pace: Pace, profile: [Station], place: Place) {
   require is_on_trail(profile, place)
 
-  spec tick = parts(profile, place)
+  spec tick = slices_per_tick(profile, place)
   spec (out, home) = (exact_out(pace, profile, place), exact_home(pace, profile, place))
   spec (last_out, last_home) = (leg_out(pace, profile, place), leg_home(pace, profile, place))
   claim tick >= 1 and out >= 0 and home >= 0
@@ -137,14 +137,14 @@ proof fn whole_ticks_stay(whole: Int, extra: Int, tick: Int) {
 proof fn nearer_is_shorter(pace: Pace, profile: [Station], near: Place, far: Place) {
   require is_on_trail(profile, near), is_on_trail(profile, far), is_no_farther(near, far)
 
-  claim exact_home(pace, profile, near) * parts(profile, far)
-    <= exact_home(pace, profile, far) * parts(profile, near)
+  claim exact_home(pace, profile, near) * slices_per_tick(profile, far)
+    <= exact_home(pace, profile, far) * slices_per_tick(profile, near)
 
   if near.index < far.index or near.past == 0 {
     if near.index < far.index { legs_add_up(pace, profile, near.index, far.index) }
     spec between = ticks_home(pace, profile, far.index)
-    prove exact_home(pace, profile, near) <= between * parts(profile, near)
-    prove between * parts(profile, far) <= exact_home(pace, profile, far)
+    prove exact_home(pace, profile, near) <= between * slices_per_tick(profile, near)
+    prove between * slices_per_tick(profile, far) <= exact_home(pace, profile, far)
   }
 }
 
@@ -181,9 +181,11 @@ proof fn too_slow_to_start(hike: Hike, profile: [Station], place: Place, deadlin
   require is_on_trail(profile, place), place.past > 0
 
   spec leg = leg_out(hike.pace, profile, place) + leg_home(hike.pace, profile, place)
-  claim if leg > deadline * parts(profile, place) { homecoming(hike, profile, place) > deadline }
+  claim if leg > deadline * slices_per_tick(profile, place) {
+    homecoming(hike, profile, place) > deadline
+  }
 
-  prove share_up(profile, place, leg) * parts(profile, place) >= leg * place.past
+  prove share_up(profile, place, leg) * slices_per_tick(profile, place) >= leg * place.past
 }
 
 // If a hiker who was told of `place` can turn at `far`, they can turn anywhere before it.
@@ -213,8 +215,8 @@ proof fn nearer_is_safe(hike: Hike, profile: [Station], far: Place, place: Place
 proof fn rounding_is_exact(profile: [Station], place: Place, whole: Int, leg: Int) {
   require is_on_trail(profile, place)
 
-  spec exact = whole * parts(profile, place) + leg * place.past
-  spec minute = ticks(1) * parts(profile, place)
+  spec exact = whole * slices_per_tick(profile, place) + leg * place.past
+  spec minute = ticks(1) * slices_per_tick(profile, place)
   spec minutes = (whole + share_up(profile, place, leg)).ceil_div(ticks(1))
   claim (whole + share_down(profile, place, leg) >= ticks(10)) == (exact >= 10 * minute)
   claim (minutes - 1) * minute < exact <= minutes * minute
