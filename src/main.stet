@@ -155,12 +155,8 @@ fn main() -> u8 {
   }
 
   min_hill = (options.min_hill else default_min_hill) * millimeters_per_meter
-  profile = trail.profile(track.points, min_hill) catch e {
-    return complain(bad_input, "{name}: {e.message}")
-  }
-
   hike = options.hike()
-  trail.check_heights(track.points, hike.pace) catch e {
+  profile = trail.timeable_profile(track.points, min_hill, hike.pace) catch e {
     return complain(bad_input, "{name}: {e.message}")
   }
 

@@ -18,6 +18,19 @@ pub table TrailError | message: Str {
       + "(if it really is level, give --climb 0 --descent 0)"
 }
 
+// Returns the profile, unless the track can't be timed at this pace. Some programs write 0 for a
+// height that they don't know, so a track with no other height can only be timed if hills add
+// nothing.
+pub fn timeable_profile(points: [TrackPoint], min_hill: hills.Height, pace: Pace) -> List<Station> {
+  stations = profile(points, min_hill)
+  if not pace.ignores_hills() and not has_nonzero_height(points) { fail TrailError.all_zero }
+  stations
+}
+
+fn has_nonzero_height(points: [TrackPoint]) -> Bool {
+  points.any(point => point.elevation is some(height) and height != 0)
+}
+
 // Returns a station for each point, with missing elevations filled in and the jitter taken out.
 pub fn profile(points: [TrackPoint], min_hill: hills.Height) -> List<Station> {
   // A track is refused only if it's under a meter long or has no elevations.
@@ -51,15 +64,6 @@ pub fn profile(points: [TrackPoint], min_hill: hills.Height) -> List<Station> {
   if distances[points.size - 1] < walking.shortest_hike { fail TrailError.no_length }
   levels = hills.without_jitter(filled_elevations(points, distances), min_hill)
   List.filled_by(points.size, at => Station { distance: distances[at], elevation: levels[at] })
-}
-
-// Some programs write 0 for a height that they don't know, so a track with no other height can only
-// be timed if hills add nothing.
-pub fn check_heights(points: [TrackPoint], pace: Pace) {
-  if pace.ignores_hills() { return }
-  if not points.any(point => point.elevation is some(height) and height != 0) {
-    fail TrailError.all_zero
-  }
 }
 
 // The millimeters from the first point to this one, a leg at a time.
