@@ -6,12 +6,12 @@ import io
 import system
 import ./altimeter
 import ./clock { ClockTime }
-import ./gpx
-import ./plan
+import ./gpx { Track }
+import ./plan { Turnaround }
 import ./report
 import ./resting { Rests, Span }
 import ./trail
-import ./walking { Minutes, Pace, Rate, millimeters_per_meter }
+import ./walking { Minutes, Pace, Rate, Station, millimeters_per_meter }
 
 const found: u8 = 0
 const none_is_safe: u8 = 1
@@ -64,7 +64,7 @@ fn main() -> u8 {
 
   // Unless hills take no time, that track is searched for a stuck altimeter, and the hiker is
   // warned.
-  claim before plan.last_safe_turnaround(hike, _) {
+  claim every plan.last_safe_turnaround(hike, _) returned _ {
     (altimeter.stuck_run called) == (hike.pace.climb > 0 or hike.pace.descent > 0)
   }
 
@@ -160,21 +160,8 @@ fn main() -> u8 {
     return complain(bad_input, "{name}: {e.message}")
   }
 
-  for warning in report.warnings(track) { warn(warning) }
-  if not hike.pace.ignores_hills() and altimeter.stuck_run(track.points, profile) is some(run) {
-    warn(report.stuck_altimeter(run))
-  }
-
   choice = plan.last_safe_turnaround(hike, profile)
-  if choice is some(turn) and options.min_hill is none {
-    finer = trail.profile(track.points, doubtful_min_hill * millimeters_per_meter) catch _ {
-      panic("whether a track is refused doesn't depend on the smallest hill")
-    }
-
-    if plan.minutes_leveled(hike.pace, profile, finer, turn.place) is some(minutes) {
-      warn(report.low_hills(default_min_hill, minutes))
-    }
-  }
+  give_warnings(options, hike.pace, track, profile, choice)
 
   (answer, exit_code) = match choice {
     some(turn) => {
@@ -191,4 +178,33 @@ fn main() -> u8 {
 
   io.write_stdout(answer) catch e { return complain(output_lost, "the answer was lost: {e}") }
   exit_code
+}
+
+// Says where the times rest on a guess about the ground. These are all the warnings, in their
+// order.
+fn give_warnings(
+  options: Options,
+  pace: Pace,
+  track: Track,
+  profile: [Station],
+  choice: Turnaround?,
+) {
+  missing = track.points.count(point => point.elevation is none)
+  if missing > 0 { warn(report.missing_elevations(missing, track.points.size)) }
+  if track.segments > 1 { warn(report.joined_segments(track.segments)) }
+  if not pace.ignores_hills() and altimeter.stuck_run(track.points, profile) is some(run) {
+    warn(report.stuck_altimeter(run))
+  }
+
+  if options.min_hill is none
+      and choice is some(turn)
+      and plan.minutes_leveled(pace, profile, finer_profile(track), turn.place) is some(minutes) {
+    warn(report.low_hills(default_min_hill, minutes))
+  }
+}
+
+fn finer_profile(track: Track) -> List<Station> {
+  trail.profile(track.points, doubtful_min_hill * millimeters_per_meter) catch _ {
+    panic("whether a track is refused doesn't depend on the smallest hill")
+  }
 }

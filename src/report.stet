@@ -78,19 +78,12 @@ pub fn no_turnaround(hike: Hike) -> Text {
   "No safe turnaround: {reason}, with sunset at {hike.sunset}{needs}.\n"
 }
 
-// Says where the times rest on a guess about the ground.
-pub fn warnings(track: Track) -> List<Text> {
-  var messages = List<Text>()
-  missing = track.points.count(point => point.elevation is none)
-  if missing > 0 {
-    messages.push("no elevation at {missing} of {track.points.size} points, so hills may be missed")
-  }
+pub fn missing_elevations(missing: Int, points: Int) -> Text {
+  "no elevation at {missing} of {points} points, so hills may be missed"
+}
 
-  if track.segments > 1 {
-    messages.push("the track has {track.segments} segments, which were joined by straight lines")
-  }
-
-  messages
+pub fn joined_segments(segments: Int) -> Text {
+  "the track has {segments} segments, which were joined by straight lines"
 }
 
 pub fn stuck_altimeter(run: Run) -> Text {
