@@ -124,7 +124,7 @@ spec fn is_station_or_whole_meter(profile: [Station], place: Place) -> Bool {
 }
 
 // Less than a meter isn't a hike, however many points were recorded there.
-spec fn is_safe_turnaround(hike: Hike, profile: [Station], place: Place) -> Bool {
+pub spec fn is_safe_turnaround(hike: Hike, profile: [Station], place: Place) -> Bool {
   is_station_or_whole_meter(profile, place)
     and distance_to(profile, place) >= 1000
     and keeps_margin(hike, homecoming(hike, profile, place))

@@ -38,11 +38,7 @@ pub fn profile(points: [TrackPoint], min_hill: hills.Height) -> List<Station> {
     == ((rounded_distance(points, points.size - 1) is some(length) and length < 1000)
       or are_missing(points, 0, points.size))
 
-  claim if succeeds { result.size == points.size and result[0].distance == 0 }
-  claim if succeeds {
-    every at, station in result { rounded_distance(points, at) == station.distance }
-  }
-
+  claim if succeeds { has_distances_of(points, result) and result[0].distance == 0 }
   claim if succeeds { distances_never_fall(result) }
 
   claim if succeeds {
@@ -74,6 +70,11 @@ spec fn walked(points: [TrackPoint], to: Int) -> F64 {
 
 spec fn rounded_distance(points: [TrackPoint], to: Int) -> Int? {
   walked(points, to).ceil().to_int()
+}
+
+pub spec fn has_distances_of(points: [TrackPoint], stations: [Station]) -> Bool {
+  stations.size == points.size
+    and every at, station in stations { rounded_distance(points, at) == station.distance }
 }
 
 // Only the totals are rounded. Rounding each leg would add up on a track with many short legs.
