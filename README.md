@@ -1,20 +1,27 @@
 # Daylight Turnaround Calculator
 
-A command that reads a GPX track, and finds the farthest point where you can turn around and still
-be back before sunset, with a margin. It times the way home separately, since what you went down you
-have to climb.
+This command is for a hiker who plans to walk out and back along one trail. It reads the trail from a
+GPX file, and finds the farthest point where you can turn around and still be back before sunset, with
+a margin. It times the way home separately, since you have to climb whatever you went down.
+
+## Planning a walk
+Build the command, and give it your track, your times and your pace. This hiker sets out at 13:00, and
+wants to be back 30 minutes before a sunset at 16:45. They walk a level kilometer in 12 minutes, and
+take 10 more for each 100 m up, and 2 more for each 100 m down. Run this in the project's folder:
 
     stet build -o tmp/turnaround
     tmp/turnaround example/gorge.gpx --start 13:00 --sunset 16:45 --margin 30 \
       --pace 12 --climb 10 --descent 2
 
-prints
+It prints this:
 
     Turn around at  46.54396, 8.00517, elevation 1142 m (between track points 22 and 23 of 31)
     Distance        5.450 km along the trail
     Reach it at     14:24, after 99 m up and 435 m down
     Turn back by    14:24 at the latest
     Back at         16:15 without a rest, 30 min before sunset
+
+So they can walk 5.450 km, and have to start home by 14:24.
 
 | Option | Meaning |
 |-|-|
@@ -28,18 +35,19 @@ prints
 | `--timetable` | optional: kilometers between the rows of a timetable, at least 0.1, with up to three decimal places |
 | `--miles` | optional: answer in miles and feet. It changes only what's printed |
 
-An option that's given twice is refused, even with the same value.
+An option that takes a value is refused if it's given twice, even with the same value. `--miles` may
+be repeated.
 
-It exits with 0 if it found a point, 1 if it says that none is safe, 2 for a bad option or file, and
-3 if the answer couldn't be written.
+The command exits with 0 if it found a point, 1 if it says that none is safe, 2 for a bad option or
+file, and 3 if the answer couldn't be written.
 
 ## A day with rests, and a timetable
-For ten minutes' rest after every fifty, a 20-minute lunch and a row for each kilometer,
+This plans ten minutes' rest after every fifty and a 20-minute lunch, with a row for each kilometer:
 
     tmp/turnaround example/gorge.gpx --start 13:00 --sunset 16:45 --margin 30 \
       --pace 12 --climb 10 --descent 2 --rest 10 --rest-every 50 --stay 20 --timetable 1
 
-prints
+It prints this:
 
     Turn around at  46.53611, 7.99843, elevation 1251 m (between track points 19 and 20 of 31)
     Distance        4.433 km along the trail
@@ -84,7 +92,7 @@ keep their kilometers and meters, and so do the warnings and refusals. For a row
     tmp/turnaround example/gorge.gpx --start 13:00 --sunset 16:45 --margin 30 \
       --pace 12 --climb 10 --descent 2 --timetable 1.609 --miles
 
-prints
+It prints this:
 
     Turn around at  46.54396, 8.00517, elevation 3747 ft (between track points 22 and 23 of 31)
     Distance        3.38 mi along the trail
@@ -115,8 +123,10 @@ between the two recorded ones, and is left out if either is missing.
 
 ## Elevations
 A rise or fall of at least `--min-hill` counts from its foot to its top, however gentle it is.
-Smaller ups and downs are leveled, so lower the option for clean data on rolling ground, and raise it
-for a noisy recording.
+But a smaller dip on a longer climb is leveled, even if a hill has its foot there: 100, 120, 111 and
+126 m count as 26 m up, and not 35. The same holds downhill. Other small ups and downs are leveled
+too, so lower the option for clean data on rolling ground. Raise it for a noisy recording, since noise
+that spans `--min-hill` is timed as hills, and jitter at a hill's foot or top counts toward its height.
 
 A file can't show whether low humps are real. So if you give no `--min-hill`, the walk to the
 turnaround and back is also timed as `--min-hill 3` would time it. If that's at least 10 minutes
@@ -144,7 +154,10 @@ comes after the other warnings about the file, and before that of low hills.
 
 ## The file
 It may be UTF-8, Latin-1, or UTF-16 with a byte-order mark, and the same text gets the same answer in
-each. A damaged file is refused, with the line of the damage. That includes:
+each. The exception is eight `ÿ` in a row, which are refused in Latin-1, where they're the same bytes
+as a wiped block.
+
+A damaged file is refused, with the line of the damage. These all count as damage:
 - A comment that holds another `<!--`, or an instruction that holds another `<?`, since a mistyped end
   would hide your points up to the next one. The line is the outer one's. Other comments may hold
   `--` or whole points.
@@ -169,97 +182,40 @@ each. A damaged file is refused, with the line of the damage. That includes:
   Its distance in kilometers is rounded down.
 
 ## What's proved, and what's tested
-The proofs run from the track's points to the chosen turnaround and its timetable. They're about runs
-that finish, and don't rule out a crash. A place is *safe* if turning there gets you back with your
-whole margin, on the trail as the file gives it and the filter levels it.
+The proofs run from your track and options, as they were read, to the turnaround and its timetable.
+They're about runs that finish, and don't rule out a crash. A place is *safe* if turning there gets
+you back with your whole margin, on the trail as the file gives it and the filter levels it.
 
-**The profile,** which is the trail's distances and its filtered elevations:
-- Each track point's distance is the total of the legs from point to point so far, rounded up to a
-  millimeter. The distances start at 0 and never fall.
-- The elevations are the recorded ones, with any that are missing filled in as described above, and
-  then filtered at your `--min-hill`.
-- Making it fails exactly when the track is under 1 m long or has no elevations.
+**These things are proved.**
+- The turnaround is safe, counting your rests, your stay and the climbs on the way home. No track
+  point or whole meter beyond it is. If you're told that none is safe, none at least 1 m out is.
+- Each "turn back by" is the last minute at which you can start home and keep your margin, with your
+  walking counted from 0 there. The time back is rounded up, and the other times down, by less than a
+  minute. If you keep to the plan, you're never at a row later than the minute of its `turn back by`.
+- Jitter alone makes no hill: each step up or down that's timed is part of a slope of at least
+  `--min-hill`. A real hill counts from its foot to its top, except that a smaller dip on a longer
+  climb is leveled, as is such a bump on a descent. No elevation is moved by as much as `--min-hill`.
+- It's safe to turn anywhere up to a distance that's worked out in miles. The exception is a later
+  track point at exactly the turnaround's distance, which may be at another height.
+- You're warned of low hills and of a stuck altimeter whenever "Elevations" says so, and no hike is
+  planned on a track whose elevations are all 0, unless hills take no time.
 
-The length of one leg on the globe is only tested. That it isn't negative is checked at run time for
-every leg, and that's why distances never fall.
+**These things are only tested.**
+- Reading the options and the file is tested, and that includes leaving out waypoints and extensions,
+  and refusing damage. Damage that leaves the tags in order can go unnoticed, such as a changed digit,
+  or points that were cut out or replaced by spaces.
+- The length of a leg on the globe is tested, though every run checks that none is negative. So is the
+  agreement of the program's units with the options' minutes, kilometers and meters.
+- The printed words and figures are tested, including the position, the elevation and the meters up
+  and down. So is the rule that `--miles` changes no printed coordinate, time or warning.
+- Tests alone show that a good file gets an answer, that you're warned of missing elevations and of
+  gaps, and that each warning comes only when it's due, and in its order.
 
-**The filter** tells jitter from hills by `--min-hill` alone. Noise that spans that much is timed as
-hills, and real humps that are lower aren't timed at all.
-- Jitter alone makes no hill. Each step up or down that's left is part of a slope that runs one way,
-  between two recorded heights that are at least `--min-hill` apart. So on ground that only rises,
-  readings that are off by less than half of that never invent a descent. Jitter at a hill's foot or
-  top does count toward its height.
-- A real hill, which rises at least `--min-hill`, counts from its foot to its recorded top. But if its
-  foot is in a smaller dip on a longer climb, the dip is leveled: 100, 120, 111 and 126 m count as
-  26 m up, and not 35. The same holds downhill.
-- Wherever you turn around, the climb so far is at least as much as any one real rise between track
-  points that you've passed, and the descent as much as any one real fall.
-- It moves no elevation by as much as `--min-hill`, and a track whose elevations all differ by less
-  than that comes out level.
+The tests compare all that's printed with a slow model on random tracks, damage sample files at every
+position, and run a track of a million points and the longest timetable that the options allow.
 
-**The turnaround,** on that profile and with the pace, rests and stay given:
-- The chosen place is safe, and is a track point or a whole meter of the trail, at least 1 m out.
-- "Turn back by" is the last whole minute at which you can start home from there and keep your
-  margin. It's never earlier than "Reach it at" plus your stay.
-- Each way has a rest after every `--rest-every` minutes of walking, unless the way ends there. The
-  total minutes of rest are those of both ways and the stay.
-- On the way home, what you went down is timed as a climb, and what you climbed as a descent.
-- No track point or whole meter beyond the chosen place is safe. If there's no turnaround, none that's
-  at least 1 m out is safe.
-- The time to reach it is rounded down, and the time back is rounded up, by less than a minute.
-
-**The timetable,** for that same walk:
-- It has a row at each multiple of `--timetable` that's at least 1 m short of the turnaround, and then
-  one for the turnaround. Where several track points share a multiple's distance, the last one counts.
-- From any row, starting home at its `turn back by` leaves the whole margin, and a minute later
-  doesn't. That's with your next rest a full `--rest-every` away, so it isn't promised for a row that
-  you pass on the way home.
-- `reach` and `homeward` are the plan's exact times, rounded down by less than a minute. The last
-  row's `homeward` is the end of the stay.
-- If you keep to the plan, you're never at a row later than the minute of its `turn back by`, on
-  either way.
-
-**Miles and feet:**
-- It's safe to turn anywhere up to the miles that are worked out for the turnaround or a row, and its
-  time to turn back holds there too. The exception is a later track point at exactly the turnaround's
-  distance, which may be at another height.
-- Those miles are the nearest hundredth, with a half going up. They're rounded down instead only where
-  walking on to the nearest would break that promise, judged to the millimeter.
-- A height is rounded to the nearest foot or meter, with a half going up.
-
-**The warning of low hills:** if there's a turnaround and you gave no `--min-hill`, the same walk is
-timed on the profile at 3 m. The warning is issued if that's at least 10 minutes more walking, and
-its number is the exact difference, rounded up.
-
-**The warning of a stuck altimeter:** unless `--climb` and `--descent` are both 0, it's issued for any
-accepted track that has a run as described above. The run that it's given is the first, at its full
-length.
-
-**The command:**
-- It works all of that out from your track and your options, as they were read.
-- `--miles` picks the answer's units, and plays no part in choosing the turnaround or the rows.
-- It plans no hike on a track whose elevations are all 0, unless `--climb` and `--descent` are both 0.
-- If it exits with 0, other than for `--help`, it has printed the report on the chosen place, and then
-  its timetable if you asked for one.
-- If it exits with 1, there was no safe turnaround, and it has printed only the report of that.
-
-**Only tested:**
-- Reading the options and the GPX file, and so leaving out waypoints and extensions, and refusing
-  damage, a point with no fix or a repeated option. Sample files are cut short, wiped and overwritten
-  at every position, and their elements are renamed, wrapped and put in other namespaces. Others are
-  drawn with comments left open, or with blank space in each encoding. Damage that leaves the tags in
-  order can go unnoticed: a changed digit, points that were cut out or replaced by spaces, or text
-  written from the middle of one point to the same place in another.
-- That the units agree with the options' minutes, kilometers and meters.
-- The words and numbers in the reports, the timetable and the warnings, including the position and
-  elevation between two points. Adding up the climb and descent is proved, but not that it's done as
-  far as the right place.
-- That `--miles` changes no coordinate, time or warning that's printed, and that each figure is shown
-  with its own unit and on its own line.
-- That a good file gets an answer at all, and that a warning is printed only when it's due, and in its
-  order.
-
-For those, all that the command prints is compared with a slow model, on drawn tracks that wander,
-stand still, jitter and lack elevations, with and without rests, a stay and a timetable, and in both
-kinds of units. It's also run on a track of a million points, and for the longest timetable that the
-options allow.
+## Working on it
+Start at `main` in src/main.stet, which shows the command's steps. NOTES.md has the rules that must
+always hold. A module's tests are in it or beside it. Those of the whole command are in src/tests/,
+with a file for each subject. To check a change, run `stet prove --thorough`, and then
+`stet test --thorough --scripts`.
