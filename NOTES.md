@@ -43,14 +43,15 @@
 - "Back at" says `without a rest` whenever the rests and the stay total 0, even with `--rest`.
 - The timetable's distances are right-aligned with the last.
 - A coordinate that rounds to zero has no minus sign.
-- With `--miles`, an exact half goes to the higher number, even below sea level. Heights are converted
-  from the file's elevations to the nearest millimeter, and distances from the track points' distances
-  rounded up to one.
+- A height is printed to the nearest meter or foot. For those and for miles, an exact half goes to the
+  higher number, even below sea level. They're converted from the file's elevations to the nearest
+  millimeter, and from the track points' distances rounded up to one.
 - A distance in miles is only rounded up if a hiker who goes that far, or to the trail's end if that's
   nearer, keeps the margin both by the plan and by the printed time to turn back.
 
 ### The file
 - Route points (`<rtept>`) aren't track points, so a file that has only those is refused.
+- The refusal of a track that's under 1 m long says that it never leaves its first point.
 - An elevation that's neither missing nor a number from -1,000 to 10,000 m gets the file refused, as
   does a position that isn't on the globe. A placeholder goes by its value, so -9999.0 is missing.
 - A point with no fix that also holds a bad elevation or other damage is refused for the damage.
